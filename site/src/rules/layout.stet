@@ -1,0 +1,109 @@
+// One player's fourteen cards, in three rows of five slots.
+import json { Json }
+import ./cards { Card }
+import ./ranking { Strength, strength_of }
+
+pub type Row = Int where 0 <= it < 3
+pub type Column = Int where 0 <= it < 5
+
+// Slots are numbered in reading order.
+pub type Slot = Int where 0 <= it < 15
+
+pub fn slot_at(row: Row, column: Column) -> Slot { row * 5 + column }
+pub fn row_of(slot: Slot) -> Row { slot / 5 }
+pub fn column_of(slot: Slot) -> Column { slot % 5 }
+
+// What's in each slot, where none is the gap.
+pub type Slots = [Card?; 15]
+
+pub fn cards_in_row(slots: Slots, row: Row) -> List<Card> {
+  slots[row * 5..row * 5 + 5].filter_map(content => content)
+}
+
+pub fn row_strength(slots: Slots, row: Row) -> Strength { strength_of(cards_in_row(slots, row)) }
+
+// How many columns are face up, counting from the left.
+pub type Exposed = Int where 0 <= it <= 5
+
+pub type Layout { pub readonly slots: Slots, pub readonly gap: Slot, pub readonly exposed: Exposed }
+  // There's exactly one gap, so the other fourteen slots have cards.
+  claim every slot in 0..15 { (@slots[slot] is none) == (slot == @gap) }
+  // No card is there twice.
+  claim every a in 0..15 {
+    every b in 0..15 { a == b or @slots[a] != @slots[b] }
+  }
+
+pub Layout is Json
+
+// Lays the cards face down. Returns none unless they're fourteen different cards and a gap.
+pub fn Layout.of(slots: Slots) -> Layout? {
+  claim if result is some(layout) { layout.slots == slots and layout.exposed == 0 }
+
+  gap = try slots.find(none)
+  for a in 0..15 {
+    for b in 0..a {
+      if slots[a] == slots[b] { return none }
+    }
+  }
+
+  Layout { slots, gap, exposed: 0 }
+}
+
+pub fn Layout.is_exposed(self, slot: Slot) -> Bool { column_of(slot) < @exposed }
+
+pub fn Layout.strength(self, row: Row) -> Strength { row_strength(@slots, row) }
+
+// Whether a layout can come after an earlier one: it has every card that the earlier one had, and
+// those that were exposed are still exposed, in the same slots.
+pub spec fn follows(later: Layout, earlier: Layout) -> Bool {
+  later.exposed >= earlier.exposed
+    and (every slot in 0..15 { later.slots.has(earlier.slots[slot]) })
+    and (every slot in 0..15 { earlier.slots.has(later.slots[slot]) })
+    and every slot in 0..15 {
+      if slot % 5 < earlier.exposed and earlier.slots[slot] is not none {
+        later.slots[slot] == earlier.slots[slot]
+      }
+    }
+}
+
+// Cards can be swapped freely, but only until the first column is exposed.
+pub fn Layout.swap(edit self, a: Slot, b: Slot) {
+  claim follows(self, old self) and @exposed == old @exposed
+  claim if @exposed == 0 { @slots == (old @slots).swapped(a, b) } else { self == old self }
+
+  if @exposed == 0 { @exchange(a, b) }
+}
+
+// Swaps cards until they lie as in `wanted`. Whatever that asks for, no card can be gained or lost.
+pub fn Layout.arrange(edit self, wanted: Slots) {
+  claim follows(self, old self) and @exposed == old @exposed
+
+  for slot in 0..15 {
+    if @slots.find(wanted[slot]) is some(found) { @swap(slot, found) }
+  }
+}
+
+pub fn Layout.can_slide(self, from: Slot) -> Bool { from != @gap and not @is_exposed(from) }
+
+// Slides a hidden card into the gap. If the gap's column is exposed, the card lands face up.
+pub fn Layout.slide(edit self, from: Slot) {
+  claim follows(self, old self) and @exposed == old @exposed
+  claim if old @can_slide(from) {
+    @gap == from and @slots == (old @slots).swapped(from, old @gap)
+  } else {
+    self == old self
+  }
+
+  if @can_slide(from) { @exchange(from, @gap) }
+}
+
+pub fn Layout.expose(edit self, columns: Exposed) {
+  claim follows(self, old self)
+
+  @exposed = max(@exposed, columns)
+}
+
+fn Layout.exchange(edit self, a: Slot, b: Slot) {
+  @slots.swap(a, b)
+  if @gap == a { @gap = b } else if @gap == b { @gap = a }
+}

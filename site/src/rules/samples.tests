@@ -1,0 +1,19 @@
+// Deals for tests to share. "--" is the gap.
+import ./cards { parse_card }
+import ./layout { Layout, Slots }
+
+// A full house, a four-flush, and a pair that's one card short.
+pub const your_sample = "Ks Kh Kd 4c 4s  Ah Jh 8h 3h 9c  9s 9d -- 2c 6h"
+
+// A flush, a straight, and a pair that's one card short.
+pub const rival_sample = "Ad Qd 8d 5d 2d  6c 7s 8c 9h Ts  Qs -- Qc 3s 7d"
+
+pub fn slots_of(text: Str) -> Slots {
+  var slots: Slots = [none; 15]
+  for slot, word in text.words().list() { slots[slot] = parse_card(word) }
+  slots
+}
+
+pub fn layout_of(text: Str) -> Layout {
+  Layout.of(slots_of(text)) else panic("that isn't a layout")
+}
