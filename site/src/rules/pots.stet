@@ -85,8 +85,9 @@ pub fn Pots.affordable_bet(self) -> Int {
 
 // Bets on a folded row are ignored.
 pub fn Pots.bet(edit self, yours: Bets, rivals: Bets) {
-  require not @is_waiting()
-  require yours.all(bet => bet <= @affordable_bet()) and rivals.all(bet => bet <= @affordable_bet())
+  proved require not @is_waiting()
+  proved require yours.all(bet => bet <= @affordable_bet())
+    and rivals.all(bet => bet <= @affordable_bet())
   claim @your_start == old @your_start
 
   @rows = [

@@ -1,6 +1,8 @@
 // Deals for tests to share. "--" is the gap.
 import ./cards { parse_card }
+import ./hand { Hand }
 import ./layout { Layout, Slots }
+import ./pots { Chips, Pots }
 
 // A full house, a four-flush, and a pair that's one card short.
 pub const your_sample = "Ks Kh Kd 4c 4s  Ah Jh 8h 3h 9c  9s 9d -- 2c 6h"
@@ -16,4 +18,23 @@ pub fn slots_of(text: Str) -> Slots {
 
 pub fn layout_of(text: Str) -> Layout {
   Layout.of(slots_of(text)) else panic("that isn't a layout")
+}
+
+pub fn hand_of(
+  yours: Str = your_sample,
+  rivals: Str = rival_sample,
+  your_chips: Chips = 100,
+) -> Hand {
+  Hand(layout_of(yours), layout_of(rivals), Pots(your_chips))
+}
+
+// Both sides check and leave their gaps alone, until this many columns are exposed.
+pub fn checked_to(columns: Int, take hand: Hand) -> Hand {
+  hand.lock_in()
+  for _ in 1..columns {
+    hand.bet([0; 3], [0; 3])
+    hand.slide(none, none)
+  }
+
+  hand
 }
