@@ -39,8 +39,10 @@ pub spec fn continues(later: Hand, earlier: Hand) -> Bool {
 
 pub fn Hand.exposed(self) -> Exposed { @yours.exposed }
 
-// The most that may be bet on one row. It rises with each column.
-pub fn Hand.bet_limit(self) -> Int { min(2 * @exposed(), @pots.affordable_bet()) }
+pub fn table_limit(exposed: Exposed) -> Int { 2 * exposed }
+
+// The most that may be bet on one row. It rises with each column, unless a stack is running low.
+pub fn Hand.bet_limit(self) -> Int { min(table_limit(@exposed()), @pots.affordable_bet()) }
 
 pub fn Hand.sight(self, side: Side) -> Sight {
   (own, other) = if side == :you { (@yours, @rivals) } else { (@rivals, @yours) }
