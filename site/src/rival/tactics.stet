@@ -3,7 +3,7 @@
 import random { Rng }
 import ../rules/hand { Calls, table_limit }
 import ../rules/layout { Layout, Slot }
-import ../rules/pots { Bets }
+import ../rules/pots { Bets, Chips }
 import ../rules/sight { Sight }
 import ./characters { Rival }
 import ./reading { Reading, read_row }
@@ -24,7 +24,8 @@ fn best_plan(sight: Sight) -> Plan {
   best
 }
 
-fn plan_for(take layout: Layout, slide: Slot?, readings: [Reading]) -> Plan {
+fn plan_for(own: Layout, slide: Slot?, readings: [Reading]) -> Plan {
+  var layout = own
   if slide is some(from) { layout.slide(from) }
   Plan { slide, chances: List.filled_by(3, row => readings[row].chance_for(layout.strength(row))) }
 }
@@ -52,7 +53,7 @@ pub fn choose_bets(rival: Rival, sight: Sight, whim: Int) -> Bets {
   bets
 }
 
-fn bet_for(rival: Rival, percent: F64, limit: Int, edit rng: Rng) -> Int {
+fn bet_for(rival: Rival, percent: F64, limit: Chips, edit rng: Rng) -> Chips {
   roll = rng.below(100)
   if percent >= F64(rival.confident) {
     return if roll < rival.traps { 0 } else { limit }

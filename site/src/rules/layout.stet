@@ -16,6 +16,13 @@ pub fn column_of(slot: Slot) -> Column { slot % 5 }
 // What's in each slot, where none is the gap.
 pub type Slots = [Card?; 15]
 
+// Fills the slots from the top left, which leaves the gap at the bottom right.
+pub fn in_reading_order(cards: [Card]) -> Slots {
+  var slots: Slots = [none; 15]
+  for slot, card in cards { slots[slot] = card }
+  slots
+}
+
 pub fn cards_in_row(slots: Slots, row: Row) -> List<Card> {
   slots[row * 5..row * 5 + 5].filter_map(content => content)
 }
@@ -48,6 +55,8 @@ pub fn Layout.of(slots: Slots) -> Layout? {
 
   Layout { slots, gap, exposed: 0 }
 }
+
+pub fn Layout.cards(self) -> List<Card> { @slots.filter_map(content => content) }
 
 pub fn Layout.is_exposed(self, slot: Slot) -> Bool { column_of(slot) < @exposed }
 

@@ -1,0 +1,99 @@
+// A match against one rival. This is where your steps meet the rival's.
+import json { Json }
+import random
+import ./rival/characters { Rival }
+import ./rival/splitting { disguised_slots }
+import ./rival/tactics { choose_bets, choose_calls, choose_slide }
+import ./rules/cards { deck }
+import ./rules/hand {
+  Calls, Hand, Refusal, continues, differ_only_in_your_secrets, rival_sees_no_secrets,
+}
+import ./rules/layout { Layout, Slot, Slots, in_reading_order }
+import ./rules/pots { Bets, Chips, Pots, Side, can_both_ante, starting_chips }
+import ./rules/showdown { Outcome, total_gain }
+
+pub const hands_in_match = 5
+
+pub type Step = arrange(Slots) | lock_in | bet(Bets) | answer(Calls) | slide(Slot?)
+
+pub type Game {
+  pub readonly rival: Rival,
+  pub readonly hand: Hand,
+  earlier_hands: List<[Outcome; 3]> = [],
+}
+  claim @earlier_hands.size < hands_in_match
+  // Chips change hands only by the outcomes of rows.
+  claim @hand.pots.your_start == starting_chips + @earlier_hands.sum(total_gain)
+
+pub Game is Json
+
+pub fn Game.new(rival: Rival, seed: Int) -> Game {
+  Game { rival, hand: deal(starting_chips, seed) }
+}
+
+fn deal(your_chips: Chips, seed: Int) -> Hand {
+  claim result.pots.your_start == your_chips
+
+  var rng = random.new(seed)
+  cards = rng.sample(deck, 28)
+  yours = Layout.of(in_reading_order(cards[..14])) else panic("a card was dealt twice")
+  rivals = Layout.of(disguised_slots(cards[14..], edit rng)) else panic("a card was dealt twice")
+  Hand(yours, rivals, Pots(your_chips))
+}
+
+// Takes your step, and whichever of the rival's go with it. `whim` seeds the rival's bluffs.
+pub fn Game.play(edit self, step: Step, whim: Int) {
+  claim continues(@hand, old @hand)
+
+  match step {
+    :arrange(wanted) => @hand.arrange(wanted)
+    :lock_in => @hand.lock_in()
+    :bet(bets) => {
+      @hand.bet(bets, @rival_bets(whim))
+      if @hand.is_waiting_for(:rival) { @hand.answer(:rival, @rival_calls()) }
+    }
+    :answer(calls) => @hand.answer(:you, calls)
+    :slide(from) => @hand.slide(from, @rival_slide())
+  }
+}
+
+fn Game.rival_bets(self, whim: Int) -> Bets { choose_bets(@rival, @hand.sight(:rival), whim) }
+fn Game.rival_calls(self) -> Calls { choose_calls(@rival, @hand.sight(:rival)) }
+fn Game.rival_slide(self) -> Slot? { choose_slide(@hand.sight(:rival)) }
+
+// Whatever you have face down, the rival bets, calls and slides the same.
+pub proof fn rival_never_peeks(a: Game, b: Game, whim: Int) {
+  require a.rival == b.rival and differ_only_in_your_secrets(a.hand, b.hand)
+  claim if a.rival_bets(whim) returns bets { b.rival_bets(whim) == bets }
+  claim if a.rival_calls() returns calls { b.rival_calls() == calls }
+  claim if a.rival_slide() returns slide { b.rival_slide() == slide }
+
+  rival_sees_no_secrets(a.hand, b.hand)
+}
+
+pub fn Game.hand_number(self) -> Int { @earlier_hands.size + 1 }
+
+// The outcomes of every hand that has reached its showdown.
+pub fn Game.results(self) -> List<[Outcome; 3]> {
+  if @hand.outcomes() is some(latest) { @earlier_hands + [latest] } else { @earlier_hands }
+}
+
+// Your chips as of the latest showdown.
+pub fn Game.your_chips(self) -> Int { starting_chips + @results().sum(total_gain) }
+
+pub fn Game.is_over(self) -> Bool {
+  @hand.phase == :showdown
+    and (@hand_number() == hands_in_match or not can_both_ante(@your_chips()))
+}
+
+pub fn Game.leader(self) -> Side? {
+  chips = @your_chips()
+  if chips == starting_chips { none } else if chips > starting_chips { :you } else { :rival }
+}
+
+pub fn Game.deal_next(edit self, seed: Int) {
+  outcomes = @hand.outcomes() else fail Refusal.out_of_turn
+  if @is_over() { fail Refusal.out_of_turn }
+  @hand = deal(@your_chips(), seed)
+  @earlier_hands.push(outcomes)
+}

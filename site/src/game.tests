@@ -1,0 +1,67 @@
+import ./rival/splitting { tidy_slots }
+import ./rules/samples { checked_to, hand_of }
+import ./rules/sight { Sight }
+
+// This player splits its cards well, and then bets and calls at random.
+fn careless_step(game: Game, edit rng: random.Rng) -> Step {
+  sight = game.hand.sight(:you)
+  match game.hand.phase {
+    :betting => {
+      choices = sight.bet_limit + 1
+      :bet([rng.below(choices), rng.below(choices), rng.below(choices)])
+    }
+    :answering => :answer([rng.chance(0.8), rng.chance(0.8), rng.chance(0.8)])
+    :sliding => {
+      from = Slot(rng.below(15))
+      :slide(if sight.own.can_slide(from) { from } else { none })
+    }
+    else => :lock_in
+  }
+}
+
+fn play_match(rival: Rival, seed: Int) -> Game {
+  var rng = random.new(seed)
+  var game = Game(rival, rng.below(1 << 50))
+  loop {
+    game.play(:arrange(tidy_slots(game.hand.sight(:you).own.cards())), 0)
+    while game.hand.phase != :showdown { game.play(careless_step(game, edit rng), rng.below(1000)) }
+    if game.is_over() { return game }
+    game.deal_next(rng.below(1 << 50))
+  }
+}
+
+test "matches run to their end, and each rival takes chips from a careless player" {
+  set_time_limit(120s)
+  rival = each(Rival.prudence, Rival.dex, Rival.countess)
+  var your_total = 0
+  for seed in 0..8 {
+    var game = play_match(rival, seed)
+    expect game.results().size == 5 or not (10 <= game.your_chips() <= 190)
+    expect game.deal_next(0) fails Refusal.out_of_turn
+    your_total += game.your_chips()
+  }
+
+  expect your_total < 8 * 80
+}
+
+test "a hand can't be abandoned for a new deal" {
+  var game = Game(:dex, 1)
+  expect game.deal_next(2) fails Refusal.out_of_turn
+}
+
+test "the rival bets the same against hidden cards, but not against exposed ones" {
+  strong = hand_of("Ks Kh Kd 4c 4s  Ah Jh 8h 3h 9c  9s 9d -- 2c 6h")
+  weak = hand_of("Ks Kh 2s 4c --  Ah Jh 5s 3c 9c  9s 9d 4d 2c 6h")
+  for whim in 0..3 {
+    expect pots_after_bets(strong, 2, whim) == pots_after_bets(weak, 2, whim)
+  }
+
+  expect pots_after_bets(strong, 4, 0).rows[0].rival_bet == 0
+  expect pots_after_bets(weak, 4, 0).rows[0].rival_bet == 8
+}
+
+fn pots_after_bets(hand: Hand, columns: Int, whim: Int) -> Pots {
+  var game = Game { rival: :prudence, hand: checked_to(columns, hand) }
+  game.play(:bet([4; 3]), whim)
+  game.hand.pots
+}
