@@ -1,6 +1,5 @@
 import ./rival/splitting { tidy_slots }
 import ./rules/samples { checked_to, hand_of }
-import ./rules/sight { Sight }
 
 // This player splits its cards well, and then bets and calls at random.
 fn careless_step(game: Game, edit rng: random.Rng) -> Step {

@@ -6,6 +6,8 @@ import ./ranking { Strength, strength_of }
 pub type Row = Int where 0 <= it < 3
 pub type Column = Int where 0 <= it < 5
 
+pub const row_names = ["Top", "Middle", "Bottom"]
+
 // Slots are numbered in reading order.
 pub type Slot = Int where 0 <= it < 15
 

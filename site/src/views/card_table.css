@@ -1,0 +1,70 @@
+/* Everything is measured from the width of a card, which is as large as the window allows. */
+.table {
+  --card-width: clamp(50px, min((100vw - 310px) / 10.7, (100dvh - 376px) / 4.2), 124px);
+  --card-height: calc(var(--card-width) * 1.4);
+  --card-radius: calc(var(--card-width) * 0.09);
+  --gutter: calc(var(--card-width) * 0.08);
+  --column-pitch: calc(var(--card-width) + var(--gutter));
+  --row-width: calc(5 * var(--column-pitch) - var(--gutter));
+  --inset: 11px;
+  --caption: 30px;
+  --your-top: var(--inset);
+  --lane-height: calc(var(--inset) + var(--card-height) + var(--caption));
+  --lane-gap: 8px;
+  --row-pitch: calc(var(--lane-height) + var(--lane-gap));
+
+  display: grid;
+  gap: 10px;
+  width: min-content;
+  margin: auto;
+}
+
+.lanes { position: relative; display: grid; gap: var(--lane-gap); user-select: none }
+
+.lane {
+  display: grid;
+  grid-template: "yours middle rivals" 100% / var(--row-width) 244px var(--row-width);
+  height: var(--lane-height);
+  padding: var(--inset) var(--inset) 0;
+  border-radius: 14px;
+  background: rgb(0 0 0 / 0.2);
+  box-shadow: inset 0 0 0 1px rgb(255 255 255 / 0.07);
+}
+
+.lane :global(.slots) { display: flex; gap: var(--gutter) }
+
+.lane :global(.holding) {
+  font-family: var(--font-heading);
+  font-size: calc(var(--caption) * 0.3 + 8px);
+  line-height: var(--caption);
+  white-space: nowrap;
+}
+
+.middle {
+  grid-area: middle;
+  display: grid;
+  align-content: center;
+  gap: 6px;
+  padding: 0 16px var(--inset);
+}
+
+/* On a narrow screen the rival's row goes above yours, and the pot beside them both. */
+@media (width < 860px) {
+  .table {
+    --card-width: min((100vw - 142px) / 5.32, 68px);
+    --inset: 6px;
+    --caption: 19px;
+    --your-top: calc(var(--inset) + var(--card-height) + var(--caption));
+    --lane-height: calc(var(--your-top) + var(--card-height) + var(--caption));
+    --lane-gap: 6px;
+
+    gap: 6px;
+    margin-top: 0;
+  }
+
+  .lane {
+    grid-template: "rivals middle" 50% "yours middle" 50% / var(--row-width) clamp(120px, 100vw - 400px, 244px);
+  }
+
+  .middle { padding: 0 0 var(--inset) 8px }
+}

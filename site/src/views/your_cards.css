@@ -1,0 +1,42 @@
+.yours { grid-area: yours }
+
+.slot {
+  width: var(--card-width);
+  height: var(--card-height);
+  min-width: 0;
+  padding: 0;
+  border-radius: var(--card-radius);
+}
+
+.pieces { position: absolute; top: var(--your-top); left: var(--inset); pointer-events: none }
+
+.piece {
+  position: absolute;
+  width: var(--card-width);
+  border-radius: var(--card-radius);
+  translate: calc(var(--column) * var(--column-pitch)) calc(var(--row) * var(--row-pitch));
+  transition: translate 0.32s cubic-bezier(0.3, 0.8, 0.3, 1), scale 0.15s, box-shadow 0.15s;
+}
+
+.is-card {
+  z-index: 1;
+  box-shadow: 0 4px 9px rgb(0 0 0 / 0.45);
+  animation: deal 0.35s calc((var(--row) * 5 + var(--column)) * 25ms) ease-out backwards;
+}
+
+.exposed { --paper: #c6cbbb; box-shadow: none }
+
+.seen {
+  position: absolute;
+  right: 5%;
+  bottom: 3%;
+  display: flex;
+  color: var(--coral);
+  font-size: calc(var(--card-width) * 0.19);
+}
+
+.is-card .seen { color: #3f524c }
+
+@keyframes deal {
+  from { opacity: 0; transform: translate(40%, -30%) rotate(10deg) }
+}
