@@ -1,6 +1,7 @@
 // Helpers for the page tests.
 import json
 import test_tabs { BrowserTab, css, open_blank_tab }
+import ./rules/cards { Suit }
 import ./rules/hand { Hand }
 import ./session { storage_key }
 
@@ -15,3 +16,26 @@ pub fn open_at(hand: Hand, rival: Str = "prudence") -> BrowserTab {
 pub fn your_holdings(tab: BrowserTab) -> List<Text> { tab.texts(css(".yours .holding")) }
 pub fn rival_holdings(tab: BrowserTab) -> List<Text> { tab.texts(css(".rivals .holding")) }
 pub fn pot_totals(tab: BrowserTab) -> List<Text> { tab.texts(css(".pot .total")) }
+
+// Reads your cards from their drawings, by where each one is placed.
+pub fn drawn_rows(tab: BrowserTab) -> List<Text> {
+  var words: List<Text> = List.filled(15, "??")
+  for child in 1..=15 {
+    piece = ".piece:nth-child({child})"
+    style = tab.attribute(css(piece), "style") else ""
+    words[digit_after("--row:", style) * 5 + digit_after("--column:", style)] =
+      drawn_card(tab, piece)
+  }
+
+  List.filled_by(3, row => words[row * 5..row * 5 + 5].join(" "))
+}
+
+fn digit_after(name: Str, style: Str) -> Int {
+  rest = style.cut_text(name).1 else panic("the piece has no place")
+  Int(rest.trim().bytes[0] - '0')
+}
+
+fn drawn_card(tab: BrowserTab, piece: Str) -> Text {
+  suit = Suit.all.first_where(suit => tab.count(css("{piece} .{suit.name}")) == 1) else return "--"
+  tab.texts(css(piece))[0] + suit.name.first_bytes(1)
+}

@@ -2,6 +2,7 @@
 import ../game { Game }
 import ../rules/layout { Row, row_names }
 import ../rules/sight { Sight }
+import ./dock { Dock }
 import ./pot { PotTotal }
 import ./rival_cards { RivalRow }
 import ./your_cards { YourCards, YourRow }
@@ -14,6 +15,7 @@ pub view CardTable(game: Game) {
       for row in 0..3 { <Lane sight={@sight} row={row}/> }
       <YourCards layout={@sight.own}/>
     </div>
+    <Dock/>
   </main>
 }
 

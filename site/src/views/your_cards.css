@@ -6,6 +6,8 @@
   min-width: 0;
   padding: 0;
   border-radius: var(--card-radius);
+
+  &:hover:enabled { box-shadow: 0 0 0 3px rgb(240 196 92 / 0.55) }
 }
 
 .pieces { position: absolute; top: var(--your-top); left: var(--inset); pointer-events: none }
@@ -25,6 +27,7 @@
 }
 
 .exposed { --paper: #c6cbbb; box-shadow: none }
+.picked { z-index: 2; scale: 1.07; box-shadow: 0 0 0 3px var(--gold), 0 10px 22px rgb(0 0 0 / 0.55) }
 
 .seen {
   position: absolute;

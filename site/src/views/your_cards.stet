@@ -3,6 +3,7 @@
 import icons { Icon }
 import ../rules/cards { Card }
 import ../rules/layout { Layout, Row, Slot, column_of, row_of, slot_at }
+import ../session
 import ./playing_card { CardFace, GapMark }
 
 pub view YourRow(layout: Layout, row: Row) {
@@ -15,7 +16,12 @@ pub view YourRow(layout: Layout, row: Row) {
 }
 
 view YourSlot(layout: Layout, slot: Slot) {
-  <button class="plain slot" aria-label={name_of(layout.slots[slot])}></button>
+  <button
+    class="plain slot"
+    aria-label={name_of(layout.slots[slot])}
+    aria-pressed={session.plan.picked == slot}
+    on.click={session.press(slot)}
+  ></button>
 }
 
 fn name_of(content: Card?) -> Text { content?.name() else "your gap" }
@@ -35,6 +41,7 @@ view Piece(content: Card?, slot: Slot, is_exposed: Bool) {
     class="piece"
     class.is-card={content is not none}
     class.exposed={is_exposed}
+    class.picked={session.plan.picked == slot}
     style.--row={row_of(slot)}
     style.--column={column_of(slot)}
   >

@@ -1,0 +1,29 @@
+footer {
+  display: flex;
+  align-items: center;
+  gap: 8px 24px;
+  min-height: 92px;
+  padding: 10px 18px;
+  border-radius: 14px;
+  background: var(--night);
+  box-shadow: inset 0 0 0 1px var(--line);
+}
+
+.prompt { flex: 1 }
+h2 { color: var(--gold); font-size: 1.35rem }
+p { color: var(--soft); font-size: 0.93rem; line-height: 1.35 }
+
+.buttons { display: flex; gap: 8px }
+button { min-height: 46px; white-space: nowrap }
+
+@media (width < 860px) {
+  footer { flex-direction: column; align-items: stretch; padding: 8px 10px 10px }
+  h2 { font-size: 1.1rem }
+  p { min-height: 2.7em; font-size: 0.8rem }
+  .buttons { gap: 5px }
+  button { min-height: 42px; padding-inline: 9px }
+}
+
+@media (width < 860px) and (height > 500px) {
+  footer { position: sticky; bottom: 0; z-index: 5 }
+}
