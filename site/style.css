@@ -24,6 +24,9 @@ body {
 
 h1, h2, h3, p { margin: 0 }
 
+.gained { color: var(--mint) }
+.lost { color: var(--coral) }
+
 button:not(.plain, .ghost, [role="tab"]) {
   color: var(--cream);
   background: rgb(255 255 255 / 0.07);

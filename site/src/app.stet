@@ -1,3 +1,4 @@
+import widgets/toasts
 import ./session
 import ./views/card_table { CardTable }
 
@@ -8,5 +9,6 @@ view Page() {
     } else {
       <button class="primary" on.click={session.start(:dex)}>"Play Dex"</button>
     }
+    <toasts.ToastList/>
   </div>
 }

@@ -1,7 +1,42 @@
 // What you've chosen for your next step, and can still take back.
-import ./rules/layout { Slot }
+import ./game { Step }
+import ./rules/hand { Calls, Phase }
+import ./rules/layout { Layout, Slot, follows }
+import ./rules/pots { Bets }
 
 pub data Draft {
   // The first of two slots to swap.
   picked: Slot? = none,
+  bets: Bets = [0; 3],
+  calls: Calls = [true; 3],
+  slide: Slot? = none,
+}
+
+// The step that confirms the draft. After the showdown, the hand has no more steps.
+pub fn Draft.step(self, phase: Phase) -> Step? {
+  match phase {
+    :arranging => :lock_in
+    :betting => :bet(@bets)
+    :answering => :answer(@calls)
+    :sliding => :slide(@slide)
+    :showdown => none
+  }
+}
+
+// Your layout as it's drawn, which is with the slide already made.
+pub fn Draft.preview(self, layout: Layout) -> Layout {
+  claim follows(result, layout)
+
+  var shown = layout
+  if @slide is some(from) { shown.slide(from) }
+  shown
+}
+
+// Choosing either end of the slide takes it back, and choosing another hidden card replaces it.
+pub fn Draft.choose_slide(edit self, layout: Layout, slot: Slot) {
+  if slot == layout.gap or @slide == slot {
+    @slide = none
+  } else if layout.can_slide(slot) {
+    @slide = slot
+  }
 }

@@ -31,7 +31,7 @@ fn play_match(rival: Rival, seed: Int) -> Game {
 
 test "matches run to their end, and each rival takes chips from a careless player" {
   set_time_limit(120s)
-  rival = each(Rival.prudence, Rival.dex, Rival.countess)
+  rival = each(Rival.prudence, Rival.dex, Rival.odile)
   var your_total = 0
   for seed in 0..8 {
     var game = play_match(rival, seed)

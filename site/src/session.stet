@@ -2,11 +2,13 @@
 // nor escapes a bad one.
 import json { Json }
 import storage
+import widgets/toasts
 import ./draft { Draft }
 import ./game { Game, Step }
 import ./orders { Order }
 import ./rival/characters { Rival }
-import ./rules/layout { Slot }
+import ./rules/layout { Row, Slot }
+import ./rules/pots { Chips }
 
 pub const storage_key = "one-card-short"
 
@@ -19,13 +21,34 @@ live saved = storage.slot(storage_key, Saved {}, on.outside_change: @plan = Draf
 pub live current = @saved.value.game
 pub var plan = Draft {}
 
+pub live phase = @current?.hand.phase
 live your_layout = @current.map(game => game.hand.sight(:you).own)
+
+// The slot whose card you've picked up, or have slid without yet confirming it.
+pub live lifted = if @plan.slide is none { @plan.picked } else { @your_layout?.gap }
 
 pub fn start(rival: Rival) { keep(Game(rival, fresh_seed())) }
 
-// The first press picks a card up, and the second swaps it.
+// While you're arranging, one press picks a card up and the next swaps it. Later, a press slides.
 pub fn press(slot: Slot) {
-  if @plan.picked is some(first) { swap(first, slot) } else { @plan.picked = slot }
+  match @phase {
+    some(:arranging) => if @plan.picked is some(first) {
+      swap(first, slot)
+    } else {
+      @plan.picked = slot
+    }
+    some(:sliding) => choose_slide(slot)
+    else => {}
+  }
+}
+
+fn choose_slide(slot: Slot) {
+  layout = @your_layout else return
+  if slot != layout.gap and layout.is_exposed(slot) {
+    toasts.show("An exposed card never moves.", duration: 2s)
+  }
+
+  @plan.choose_slide(layout, slot)
 }
 
 fn swap(a: Slot, b: Slot) {
@@ -40,9 +63,29 @@ pub fn lay_out(order: Order) {
   play(:arrange(order.slots(layout.cards())))
 }
 
+pub fn set_bet(row: Row, amount: Chips) { @plan.bets[row] = amount }
+pub fn set_call(row: Row, calls: Bool) { @plan.calls[row] = calls }
+
+// Confirms the draft. One button does so for every step, so the pause keeps a double click from
+// confirming the next step too, unseen.
+pub action advance() {
+  skip if running
+
+  now = @phase else return
+  if @plan.step(now) is some(step) { play(step) } else { deal_next() }
+  await sleep(400ms)
+}
+
 fn play(step: Step) {
   var game = copy @current else return
   game.play(step, fresh_seed()) catch _ { panic("the page offered a step that the rules refuse") }
+  keep(game)
+}
+
+fn deal_next() {
+  var game = copy @current else return
+  if game.is_over() { return start(game.rival) }
+  game.deal_next(fresh_seed()) catch _ { panic("the page offered a deal that the rules refuse") }
   keep(game)
 }
 

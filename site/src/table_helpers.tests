@@ -1,18 +1,33 @@
 // Helpers for the page tests.
 import json
-import test_tabs { BrowserTab, css, open_blank_tab }
+import test_tabs { BrowserTab, css, open_blank_tab, wait }
 import ./rules/cards { Suit }
 import ./rules/hand { Hand }
+import ./rules/showdown { Outcome }
 import ./session { storage_key }
 
-// Opens the page in the first hand of a match, as if it had been saved there.
+// Opens the page at this hand, as if it had been saved there. A save whose chips don't add up is
+// refused, so if the stacks aren't even, an earlier hand accounts for that.
 pub fn open_at(hand: Hand, rival: Str = "prudence") -> BrowserTab {
+  lead = hand.pots.your_start - 100
+  split = Outcome { winner: none, is_by_fold: false, stake: 2 }
+  decided = Outcome { ..split, winner: if lead > 0 { :you } else { :rival }, stake: lead.abs() }
+  earlier = List.filled(if lead == 0 { 0 } else { 1 }, [decided, split, split])
+  saved = json.fill(`{"game": {"rival": ?, "hand": ?, "earlier_hands": ?}}`, rival, hand, earlier)
+
   tab = open_blank_tab()
-  tab.store(:local, storage_key, json.fill(`{"game": {"rival": ?, "hand": ?}}`, rival, hand))
+  tab.store(:local, storage_key, saved)
   tab.visit("/")
   tab
 }
 
+// Presses the main button, which has to have this label.
+pub fn confirm(tab: BrowserTab, label: Str) {
+  tab.click(label)
+  wait(1s)
+}
+
+pub fn prompt(tab: BrowserTab) -> List<Text> { tab.texts(css(".prompt > *")) }
 pub fn your_holdings(tab: BrowserTab) -> List<Text> { tab.texts(css(".yours .holding")) }
 pub fn rival_holdings(tab: BrowserTab) -> List<Text> { tab.texts(css(".rivals .holding")) }
 pub fn pot_totals(tab: BrowserTab) -> List<Text> { tab.texts(css(".pot .total")) }

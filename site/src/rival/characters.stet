@@ -6,5 +6,13 @@
 pub table Rival | confident: Int | bluffs: Int | traps: Int | respect: Int {
   prudence      | 85             | 0           | 0          | 35
   dex           | 55             | 40          | 0          | 0
-  countess      | 66             | 15          | 10         | 15
+  odile         | 66             | 15          | 10         | 15
+}
+
+pub fn Rival.title(self) -> Str {
+  match self {
+    :prudence => "Prudence"
+    :dex => "Dex"
+    :odile => "Odile"
+  }
 }

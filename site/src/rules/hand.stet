@@ -139,3 +139,9 @@ fn Hand.outcome(self, row: Row) -> Outcome {
 
   settle(@pots.rows[row], @yours.strength(row), @rivals.strength(row))
 }
+
+// The side that a row's pot goes to, once a fold or the showdown has decided it.
+pub fn Hand.taker(self, row: Row) -> Side? {
+  if @pots.rows[row].standing is :folded_by(side) { return side.other() }
+  (try @outcomes())[row].winner
+}

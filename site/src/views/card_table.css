@@ -31,6 +31,9 @@
   box-shadow: inset 0 0 0 1px rgb(255 255 255 / 0.07);
 }
 
+.is-yours { background: rgb(134 232 183 / 0.1); box-shadow: inset 0 0 0 1px rgb(134 232 183 / 0.6) }
+.is-rivals { background: rgb(50 8 12 / 0.4); box-shadow: inset 0 0 0 1px rgb(255 148 120 / 0.45) }
+
 .lane :global(.slots) { display: flex; gap: var(--gutter) }
 
 .lane :global(.holding) {

@@ -2,9 +2,11 @@
 import ../game { Game }
 import ../rules/layout { Row, row_names }
 import ../rules/sight { Sight }
+import ../session
 import ./dock { Dock }
 import ./pot { PotTotal }
 import ./rival_cards { RivalRow }
+import ./wager { Wager }
 import ./your_cards { YourCards, YourRow }
 
 pub view CardTable(game: Game) {
@@ -12,18 +14,26 @@ pub view CardTable(game: Game) {
 
   <main class="table">
     <div class="lanes">
-      for row in 0..3 { <Lane sight={@sight} row={row}/> }
-      <YourCards layout={@sight.own}/>
+      for row in 0..3 { <Lane game={game} sight={@sight} row={row}/> }
+      <YourCards layout={session.plan.preview(@sight.own)}/>
     </div>
-    <Dock/>
+    <Dock game={game}/>
   </main>
 }
 
-view Lane(sight: Sight, row: Row) {
-  <section class="lane" aria-label="{row_names[row]} row">
+view Lane(game: Game, sight: Sight, row: Row) {
+  taker = game.hand.taker(row)
+
+  <section
+    class="lane"
+    class.is-yours={taker == :you}
+    class.is-rivals={taker == :rival}
+    aria-label="{row_names[row]} row"
+  >
     <YourRow layout={sight.own} row={row}/>
     <div class="middle">
       <PotTotal pot={sight.pots.rows[row]} row={row}/>
+      <Wager game={game} row={row}/>
     </div>
     <RivalRow faces={sight.opposite_row(row)}/>
   </section>

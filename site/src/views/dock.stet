@@ -1,17 +1,24 @@
 // The bar below the table, which says what to do next and has the buttons for it.
+import ../game { Game }
 import ../orders { Order }
 import ../session
+import ../wording { prompt_for }
 
-pub view Dock() {
+pub view Dock(game: Game) {
+  prompt = prompt_for(game, session.plan)
+
   <footer>
     <div class="prompt" role="status">
-      <h2>"Split your fourteen cards"</h2>
-      <p>"Choose two cards to swap them. The columns will be exposed from the left."</p>
+      <h2>{prompt.title}</h2>
+      <p>{prompt.detail}</p>
     </div>
     <div class="buttons">
-      for order in Order.all {
-        <button on.click={session.lay_out(order)}>{order.label}</button>
+      if game.hand.phase == :arranging {
+        for order in Order.all {
+          <button on.click={session.lay_out(order)}>{order.label}</button>
+        }
       }
+      <button class="primary" id="advance" on.click={session.advance()}>{prompt.button}</button>
     </div>
   </footer>
 }

@@ -7,19 +7,28 @@ import ../session
 import ./playing_card { CardFace, GapMark }
 
 pub view YourRow(layout: Layout, row: Row) {
+  shown = session.plan.preview(layout)
+  change = shown.strength(row).score() - layout.strength(row).score()
+
   <div class="yours">
     <div class="slots">
-      for column in 0..5 { <YourSlot layout={layout} slot={slot_at(row, column)}/> }
+      for column in 0..5 { <YourSlot layout={shown} slot={slot_at(row, column)}/> }
     </div>
-    <p class="holding">{layout.strength(row).name()}</p>
+    <p class="holding" class.gained={change > 0} class.lost={change < 0}>
+      {shown.strength(row).name()}
+      if change > 0 { " ▲" } else if change < 0 { " ▼" }
+    </p>
   </div>
 }
 
 view YourSlot(layout: Layout, slot: Slot) {
+  name = name_of(layout.slots[slot])
+
   <button
     class="plain slot"
-    aria-label={name_of(layout.slots[slot])}
-    aria-pressed={session.plan.picked == slot}
+    aria-label={if layout.is_exposed(slot) { "{name}, exposed" } else { name }}
+    aria-pressed={session.lifted == slot}
+    disabled={session.phase is not some(:arranging | :sliding)}
     on.click={session.press(slot)}
   ></button>
 }
@@ -41,7 +50,7 @@ view Piece(content: Card?, slot: Slot, is_exposed: Bool) {
     class="piece"
     class.is-card={content is not none}
     class.exposed={is_exposed}
-    class.picked={session.plan.picked == slot}
+    class.picked={session.lifted == slot}
     style.--row={row_of(slot)}
     style.--column={column_of(slot)}
   >

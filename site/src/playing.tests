@@ -1,0 +1,106 @@
+import test_tabs { css, open_tab, wait }
+import ./rules/samples { checked_to, hand_of }
+import ./table_helpers {
+  confirm, drawn_rows, open_at, pot_totals, prompt, rival_holdings, your_holdings,
+}
+
+with test_tabs
+
+test "locking in exposes one column, and a double click doesn't skip the wager" {
+  tab = open_at(hand_of())
+  tab.double_click("Lock in")
+  expect prompt(tab)[0] == "Wager 1 of 4"
+  expect tab.texts(css(".rivals text")) == ["A", "6", "Q"]
+  expect tab.texts(css(".lane:first-child .choices button")) == ["Check", "1", "2"]
+  expect tab.is_disabled("nine of clubs")
+}
+
+test "the last wager, a slide and the showdown pay what they should" {
+  tab = open_at(checked_to(4, hand_of(rivals: "2d 3d 4d 5d 6d  2s 3c 7h Js Qd  Qs Qc Qh 8c --")))
+  tab.click("Bet 4 on the top row")
+  tab.click("Bet 8 on the middle row")
+  tab.click("Bet 8 on the bottom row")
+  confirm(tab, "Bet 20")
+  expect tab.texts(css(".news")) == ["Prudence bet 8", "Prudence folded", "You both bet 8"]
+  expect pot_totals(tab) == ["22", "6", "20"]
+
+  confirm(tab, "Pay 4")
+  expect tab.texts(css(".news"))[0] == "You called Prudence's 8"
+  tab.click("nine of clubs")
+  confirm(tab, "Slide and show down")
+  expect your_holdings(tab)[2] == "Three nines"
+  expect tab.texts(css(".verdict"))
+    == ["Prudence wins −13", "Prudence folded +3", "Prudence wins −10"]
+  expect prompt(tab) == ["You lose 20 chips", "You took 1 row, and Prudence took 2."]
+  expect tab.texts(css(".is-yours small")) == ["Middle pot"] and tab.count(css(".is-rivals")) == 2
+
+  confirm(tab, "Deal hand 2")
+  expect pot_totals(tab) == ["10", "6", "4"] and tab.count(css(".rivals .back")) == 15
+}
+
+test "each row that you were outbid on is called or folded by itself" {
+  var hand = checked_to(3, hand_of())
+  hand.bet([3, 0, 0], [6, 6, 0])
+  tab = open_at(hand)
+  expect prompt(tab)[0] == "Prudence outbid you on 2 rows" and tab.is_visible("Pay 9")
+  tab.click("Fold on the top row")
+  tab.click("Fold on the middle row")
+  expect tab.is_visible("Fold 2 rows")
+  tab.click("Call 3 on the top row")
+  confirm(tab, "Pay 3, fold 1 row")
+  expect pot_totals(tab) == ["22", "6", "4"]
+
+  // The folded row can still lend a card, but takes no more bets.
+  tab.click("nine of clubs")
+  confirm(tab, "Slide and expose column 4")
+  expect your_holdings(tab)[2] == "Three nines"
+  expect tab.texts(css(".news")) == ["You folded"] and tab.count(css(".choices")) == 2
+}
+
+test "a slide is previewed, and can be changed or taken back, but only one card moves" {
+  var hand = checked_to(3, hand_of())
+  hand.bet([0; 3], [0; 3])
+  tab = open_at(hand)
+  tab.click("four of spades")
+  expect your_holdings(tab) == ["Three kings ▼", "Four-flush, ace high", "Pair of nines ▲"]
+  tab.click("nine of clubs")
+  expect prompt(tab)[1]
+    == "The nine of clubs fills the bottom row, and leaves the middle row short. It lands face up, for good."
+  tab.click("king of spades, exposed")
+  expect tab.is_visible("An exposed card never moves.")
+  expect drawn_rows(tab) == ["Ks Kh Kd 4c 4s", "Ah Jh 8h 3h --", "9s 9d 9c 2c 6h"]
+
+  tab.click(each("your gap", "nine of clubs, exposed"))
+  confirm(tab, "Stay and expose column 4")
+  expect drawn_rows(tab) == ["Ks Kh Kd 4c 4s", "Ah Jh 8h 3h 9c", "9s 9d -- 2c 6h"]
+}
+
+test "a short stack lowers the limit" {
+  tab = open_at(checked_to(4, hand_of(your_chips: 14)))
+  expect tab.texts(css(".lane:first-child .choices button")) == ["Check", "1"]
+}
+
+test "a tie is shown as a split pot" {
+  tab = open_at(checked_to(5, hand_of(rivals: "2s 3s 5s 6s 7s  Ad Jd 8d 3d 9h  Qs -- Qc 5h 7d")))
+  expect tab.texts(css(".verdict")) == ["You win +5", "Split pot ±0", "Prudence wins −2"]
+  expect prompt(tab) == ["You win 3 chips", "You took 1 row, and Prudence took 1."]
+  expect rival_holdings(tab) == ["Flush, seven high", "Four-flush, ace high", "Pair of queens"]
+}
+
+test "a step in another tab clears a slide that was being tried in this one" {
+  var hand = checked_to(3, hand_of())
+  hand.bet([0; 3], [0; 3])
+  tab = open_at(hand)
+  tab.click("nine of clubs")
+  confirm(open_tab("/"), "Stay and expose column 4")
+  expect prompt(tab)[0] == "Wager 4 of 4" and drawn_rows(tab)[2] == "9s 9d -- 2c 6h"
+}
+
+test "the game goes on when it can't be saved" {
+  tab = open_at(hand_of())
+  tab.set_storage_full(true)
+  confirm(tab, "Lock in")
+  expect prompt(tab)[0] == "Wager 1 of 4"
+  confirm(tab, "Check all")
+  expect tab.count(css(".news")) == 3
+}

@@ -1,0 +1,73 @@
+// What goes under a row's pot: your bet, your answer, or the news of how it went.
+import ../game { Game }
+import ../rival/characters { Rival }
+import ../rules/layout { Row, row_names }
+import ../rules/pots { Chips }
+import ../rules/showdown { Outcome }
+import ../session
+import ../wording { describe_outcome, describe_wager, signed }
+
+pub view Wager(game: Game, row: Row) {
+  pot = game.hand.pots.rows[row]
+
+  if game.hand.outcomes() is some(outcomes) {
+    <Verdict outcome={outcomes[row]} rival={game.rival}/>
+  } else if game.hand.phase == :betting and pot.is_open() {
+    <BetChoices row={row} limit={game.hand.bet_limit()}/>
+  } else if game.hand.phase != :arranging {
+    <p class="news">{describe_wager(pot, game.rival)}</p>
+    if pot.standing == :waiting_for(:you) { <AnswerChoices row={row} price={pot.to_call()}/> }
+  }
+}
+
+view BetChoices(row: Row, limit: Chips) {
+  <div class="choices">
+    for amount in 0..=limit {
+      if amount == 0 or amount == limit / 2 or amount == limit {
+        <Choice
+          row={row}
+          label={if amount == 0 { "Check" } else { "Bet {amount}" }}
+          is_chosen={session.plan.bets[row] == amount}
+          on.choose={session.set_bet(row, amount)}
+        >
+          if amount == 0 { "Check" } else { "{amount}" }
+        </Choice>
+      }
+    }
+  </div>
+}
+
+view AnswerChoices(row: Row, price: Int) {
+  calls = session.plan.calls[row]
+
+  <div class="choices">
+    <Choice
+      row={row}
+      label="Call {price}"
+      is_chosen={calls}
+      on.choose={session.set_call(row, true)}
+    >
+      "Call {price}"
+    </Choice>
+    <Choice row={row} label="Fold" is_chosen={not calls} on.choose={session.set_call(row, false)}>
+      "Fold"
+    </Choice>
+  </div>
+}
+
+view Choice(row: Row, label: Str, is_chosen: Bool, children: view(), on.choose) {
+  <button
+    aria-label="{label} on the {row_names[row].lower_ascii()} row"
+    aria-pressed={is_chosen}
+    on.click={on.choose()}
+  >
+    children()
+  </button>
+}
+
+view Verdict(outcome: Outcome, rival: Rival) {
+  <p class="verdict" class.gained={outcome.gain() > 0} class.lost={outcome.gain() < 0}>
+    "{describe_outcome(outcome, rival)} "
+    <strong>{signed(outcome.gain())}</strong>
+  </p>
+}
