@@ -9,7 +9,7 @@ import ./rules/hand {
   Calls, Hand, Refusal, continues, differ_only_in_your_secrets, rival_sees_no_secrets,
 }
 import ./rules/layout { Layout, Slot, Slots, in_reading_order }
-import ./rules/pots { Bets, Chips, Pots, Side, can_both_ante, starting_chips }
+import ./rules/pots { Bets, Chips, Pots, Side, all_chips, can_both_ante, starting_chips }
 import ./rules/showdown { Outcome, total_gain }
 
 pub const hands_in_match = 5
@@ -78,22 +78,27 @@ pub fn Game.results(self) -> List<[Outcome; 3]> {
   if @hand.outcomes() is some(latest) { @earlier_hands + [latest] } else { @earlier_hands }
 }
 
-// Your chips as of the latest showdown.
-pub fn Game.your_chips(self) -> Int { starting_chips + @results().sum(total_gain) }
+// The chips in front of a side, to which the pots are added at the showdown.
+pub fn Game.stack(self, side: Side) -> Int {
+  claim 0 <= result <= all_chips
+
+  outcomes = @hand.outcomes() else return @hand.pots.stack(side)
+  yours = @hand.pots.your_start + total_gain(outcomes)
+  if side == :you { yours } else { all_chips - yours }
+}
 
 pub fn Game.is_over(self) -> Bool {
-  @hand.phase == :showdown
-    and (@hand_number() == hands_in_match or not can_both_ante(@your_chips()))
+  @hand.phase == :showdown and (@hand_number() == hands_in_match or not can_both_ante(@stack(:you)))
 }
 
 pub fn Game.leader(self) -> Side? {
-  chips = @your_chips()
+  chips = @stack(:you)
   if chips == starting_chips { none } else if chips > starting_chips { :you } else { :rival }
 }
 
 pub fn Game.deal_next(edit self, seed: Int) {
   outcomes = @hand.outcomes() else fail Refusal.out_of_turn
   if @is_over() { fail Refusal.out_of_turn }
-  @hand = deal(@your_chips(), seed)
+  @hand = deal(@stack(:you), seed)
   @earlier_hands.push(outcomes)
 }

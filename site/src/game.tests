@@ -35,9 +35,9 @@ test "matches run to their end, and each rival takes chips from a careless playe
   var your_total = 0
   for seed in 0..8 {
     var game = play_match(rival, seed)
-    expect game.results().size == 5 or not (10 <= game.your_chips() <= 190)
+    expect game.results().size == 5 or not (10 <= game.stack(:you) <= 190)
     expect game.deal_next(0) fails Refusal.out_of_turn
-    your_total += game.your_chips()
+    your_total += game.stack(:you)
   }
 
   expect your_total < 8 * 80

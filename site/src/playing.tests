@@ -1,7 +1,7 @@
 import test_tabs { css, open_tab, wait }
 import ./rules/samples { checked_to, hand_of }
 import ./table_helpers {
-  confirm, drawn_rows, open_at, pot_totals, prompt, rival_holdings, your_holdings,
+  confirm, drawn_rows, open_at, pot_totals, prompt, rival_holdings, stacks, your_holdings,
 }
 
 with test_tabs
@@ -22,7 +22,7 @@ test "the last wager, a slide and the showdown pay what they should" {
   tab.click("Bet 8 on the bottom row")
   confirm(tab, "Bet 20")
   expect tab.texts(css(".news")) == ["Prudence bet 8", "Prudence folded", "You both bet 8"]
-  expect pot_totals(tab) == ["22", "6", "20"]
+  expect pot_totals(tab) == ["22", "6", "20"] and stacks(tab) == ["78", "74"]
 
   confirm(tab, "Pay 4")
   expect tab.texts(css(".news"))[0] == "You called Prudence's 8"
@@ -33,8 +33,11 @@ test "the last wager, a slide and the showdown pay what they should" {
     == ["Prudence wins −13", "Prudence folded +3", "Prudence wins −10"]
   expect prompt(tab) == ["You lose 20 chips", "You took 1 row, and Prudence took 2."]
   expect tab.texts(css(".is-yours small")) == ["Middle pot"] and tab.count(css(".is-rivals")) == 2
+  expect stacks(tab) == ["80", "120"] and tab.texts(css("q")) == ["Look after the pennies."]
 
   confirm(tab, "Deal hand 2")
+  expect stacks(tab) == ["70", "110"] and tab.is_visible("Hand 2 of 5")
+  expect tab.texts(css(".progress .lost")) == ["−20"]
   expect pot_totals(tab) == ["10", "6", "4"] and tab.count(css(".rivals .back")) == 15
 }
 

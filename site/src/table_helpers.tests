@@ -30,6 +30,7 @@ pub fn confirm(tab: BrowserTab, label: Str) {
 pub fn prompt(tab: BrowserTab) -> List<Text> { tab.texts(css(".prompt > *")) }
 pub fn your_holdings(tab: BrowserTab) -> List<Text> { tab.texts(css(".yours .holding")) }
 pub fn rival_holdings(tab: BrowserTab) -> List<Text> { tab.texts(css(".rivals .holding")) }
+pub fn stacks(tab: BrowserTab) -> List<Text> { tab.texts(css(".purse strong")) }
 pub fn pot_totals(tab: BrowserTab) -> List<Text> { tab.texts(css(".pot .total")) }
 
 // Reads your cards from their drawings, by where each one is placed.

@@ -6,6 +6,7 @@ import ../session
 import ./dock { Dock }
 import ./pot { PotTotal }
 import ./rival_cards { RivalRow }
+import ./seats { Seats }
 import ./wager { Wager }
 import ./your_cards { YourCards, YourRow }
 
@@ -13,6 +14,7 @@ pub view CardTable(game: Game) {
   live sight = game.hand.sight(:you)
 
   <main class="table">
+    <Seats game={game}/>
     <div class="lanes">
       for row in 0..3 { <Lane game={game} sight={@sight} row={row}/> }
       <YourCards layout={session.plan.preview(@sight.own)}/>

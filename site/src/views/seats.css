@@ -1,0 +1,59 @@
+.seats {
+  --portrait-size: 54px;
+
+  display: grid;
+  grid-template-columns: var(--row-width) 1fr var(--row-width);
+  align-items: center;
+  padding-inline: var(--inset);
+}
+
+.seat { display: flex; align-items: center; gap: 12px }
+.your-chip { flex: none; width: var(--portrait-size) }
+
+.purse { display: grid; line-height: 1.15; white-space: nowrap }
+.purse span { color: var(--soft); font-size: 0.8rem }
+.purse strong { color: var(--gold); font: 700 1.6rem / 1 var(--font-heading) }
+
+q {
+  padding: 7px 12px;
+  border-radius: 14px 14px 14px 3px;
+  background: rgb(255 255 255 / 0.1);
+  font: italic 1rem / 1.15 var(--font-heading);
+  animation: speak 0.4s ease-out;
+}
+
+.progress { display: grid; justify-items: center; gap: 4px; color: var(--soft); font-size: 0.85rem }
+ol { display: flex; gap: 3px; margin: 0; padding: 0; list-style: none }
+
+li {
+  width: 2.9em;
+  height: 1.7em;
+  margin: 0;
+  border-radius: 1em;
+  background: rgb(0 0 0 / 0.35);
+  font: 700 0.78rem / 1.7 var(--font-sans);
+  text-align: center;
+}
+
+.playing { box-shadow: inset 0 0 0 1.5px var(--gold) }
+
+@keyframes speak {
+  from { opacity: 0; translate: -8px 0 }
+}
+
+@media (width < 1000px) {
+  q { font-size: 0.8rem }
+}
+
+@media (width < 860px) {
+  .seats { --portrait-size: 34px; grid-template-columns: auto 1fr auto }
+  .seat { gap: 7px; font-size: 0.8rem }
+  .purse strong { font-size: 1.15rem }
+  .purse span { font-size: 0.68rem }
+  li { width: 2.4em; font-size: 0.62rem }
+  q { display: none }
+}
+
+@media (width < 380px) {
+  .your-chip { display: none }
+}
