@@ -23,6 +23,16 @@ body {
 }
 
 h1, h2, h3, p { margin: 0 }
+h1, h2, h3 { font-family: var(--font-heading) }
+
+dialog {
+  --background: var(--night);
+  --popover: var(--night);
+  --border: var(--line);
+
+  color: var(--cream);
+  background: var(--night);
+}
 
 .gained { color: var(--mint) }
 .lost { color: var(--coral) }

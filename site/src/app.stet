@@ -1,14 +1,21 @@
+import widgets/dialog
 import widgets/toasts
 import ./session
 import ./views/card_table { CardTable }
+import ./views/lobby { Lobby }
+import ./views/summary { Summary }
+import ./views/top_bar { TopBar }
 
 view Page() {
   <div class="app dark">
+    <TopBar/>
     if session.current is some(game) {
       <CardTable game={game}/>
+      if session.shows_summary { <Summary game={game}/> }
     } else {
-      <button class="primary" on.click={session.start(:dex)}>"Play Dex"</button>
+      <Lobby/>
     }
+    <dialog.ConfirmDialog/>
     <toasts.ToastList/>
   </div>
 }

@@ -1,8 +1,9 @@
 // The match that's being played. It's saved after every step, so a reload neither loses a good hand
 // nor escapes a bad one.
-import json { Json }
 import storage
+import widgets/dialog
 import widgets/toasts
+import ./career { Career, Record }
 import ./draft { Draft }
 import ./game { Game, Step }
 import ./orders { Order }
@@ -12,14 +13,12 @@ import ./rules/pots { Chips }
 
 pub const storage_key = "one-card-short"
 
-pub data Saved { game: Game? = none }
-pub Saved is Json
-
 // If another tab takes a step, this tab's draft is for a moment that has passed.
-live saved = storage.slot(storage_key, Saved {}, on.outside_change: @plan = Draft {})
+live saved = storage.slot(storage_key, Career {}, on.outside_change: start_afresh())
 
 pub live current = @saved.value.game
 pub var plan = Draft {}
+pub var shows_summary = false
 
 pub live phase = @current?.hand.phase
 live your_layout = @current.map(game => game.hand.sight(:you).own)
@@ -28,6 +27,27 @@ live your_layout = @current.map(game => game.hand.sight(:you).own)
 pub live lifted = if @plan.slide is none { @plan.picked } else { @your_layout?.gap }
 
 pub fn start(rival: Rival) { keep(Game(rival, fresh_seed())) }
+
+pub fn record_against(rival: Rival) -> Record { @saved.value.record(rival) }
+
+pub fn close_summary() { @shows_summary = false }
+
+pub action leave() {
+  skip if running
+
+  if @saved.value.is_in_match() and not await asks_to_resign() { return }
+  @saved.change(it => it.leave())
+  start_afresh()
+}
+
+fn asks_to_resign() -> Bool {
+  await dialog.confirm(
+    "Resign this match?",
+    detail: "It will count as a loss.",
+    accept: "Resign",
+    decline: "Keep playing",
+  )
+}
 
 // While you're arranging, one press picks a card up and the next swaps it. Later, a press slides.
 pub fn press(slot: Slot) {
@@ -72,7 +92,14 @@ pub action advance() {
   skip if running
 
   now = @phase else return
-  if @plan.step(now) is some(step) { play(step) } else { deal_next() }
+  if @plan.step(now) is some(step) {
+    play(step)
+  } else if @saved.value.is_in_match() {
+    deal_next()
+  } else {
+    @shows_summary = true
+  }
+
   await sleep(400ms)
 }
 
@@ -84,14 +111,18 @@ fn play(step: Step) {
 
 fn deal_next() {
   var game = copy @current else return
-  if game.is_over() { return start(game.rival) }
   game.deal_next(fresh_seed()) catch _ { panic("the page offered a deal that the rules refuse") }
   keep(game)
 }
 
 fn keep(game: Game) {
-  @saved.change(it => it.game = copy game)
+  @saved.change(it => it.keep(game))
+  start_afresh()
+}
+
+fn start_afresh() {
   @plan = Draft {}
+  @shows_summary = false
 }
 
 fn fresh_seed() -> Int { Random.below(1 << 52) }

@@ -1,0 +1,87 @@
+import test_tabs { css, open_tab, wait }
+import ./rules/samples { checked_to, hand_of, rival_sample, your_sample }
+import ./session { storage_key }
+import ./table_helpers { confirm, open_at, stacks }
+
+with test_tabs
+
+test "a whole match is played, and its ledger agrees with the stacks" {
+  set_time_limit(120s)
+  tab = open_tab("/")
+  tab.click("Play Odile")
+  var chips = 100, gains = List<Int>()
+  for hand in 1..=5 {
+    expect tab.is_visible("Hand {hand} of 5")
+    tab.click("Suggest")
+    while tab.count(css(".verdict")) == 0 {
+      expect tab.count(css(".piece .face")) == 14 and tab.count(css(".piece .gap")) == 1
+      expect tab.texts(css(".purse strong, .pot .total")).sum(number) == 200
+      if tab.is_visible("Fold on the bottom row") { tab.click("Fold on the bottom row") }
+      confirm(tab, css("#advance"))
+    }
+
+    expect tab.count(css(".rivals .face")) == 14 and tab.count(css(".rivals .gap")) == 1
+    gains.push(number(stacks(tab)[0]) - chips)
+    chips = number(stacks(tab)[0])
+    confirm(tab, if hand < 5 { "Deal hand {hand + 1}" } else { "Finish the match" })
+  }
+
+  expect tab.texts(css("td:last-child")).map(number) == gains
+  expect tab.is_visible("You finish with {chips} chips to Odile's {200 - chips}.")
+  tab.click("Rematch")
+  expect stacks(tab) == ["90", "90"] and tab.count(css("dialog")) == 0
+}
+
+fn number(text: Text) -> Int {
+  text.replace("−", "-").replace("±", "").to_int() else panic("that isn't a number")
+}
+
+test "a match ends early when the rival can't ante, and the win is counted once" {
+  var hand = checked_to(4, hand_of(your_chips: 187))
+  hand.bet([1, 1, 1], [1, 0, 0])
+  hand.answer(:rival, [false; 3])
+  tab = open_at(hand, rival: "dex")
+  confirm(tab, "Stay and show down")
+  tab.reload()
+  confirm(tab, "Finish the match")
+  expect tab.is_visible("You beat Dex") and tab.is_visible("You finish with 198 chips to Dex's 2.")
+  expect tab.texts(css("td")) == ["1", "+87", "±0", "±0", "+87", "2", "+6", "+3", "+2", "+11"]
+  tab.press("escape")
+  confirm(tab, "Finish the match")
+  tab.click("Choose a rival")
+  expect tab.texts(css("article small")) == ["Not played yet", "Won 1, lost 0", "Not played yet"]
+}
+
+test "exactly the antes are enough to play on, and a chip less isn't" {
+  tab = open_at(checked_to(5, hand_of(your_chips: 10)))
+  confirm(tab, "Deal hand 3")
+  confirm(tab, "Lock in")
+  expect stacks(tab) == ["0", "180"]
+    and tab.texts(css(".choices button")) == ["Check", "Check", "Check"]
+
+  var hand = checked_to(4, hand_of(yours: rival_sample, rivals: your_sample, your_chips: 13))
+  hand.bet([0; 3], [0; 3])
+  hand.slide(none, 9)
+  broke = open_at(hand)
+  confirm(broke, "Finish the match")
+  expect stacks(broke) == ["9", "191"] and broke.is_visible("Prudence takes the match")
+}
+
+test "leaving a match asks first, and counts as a loss" {
+  tab = open_at(hand_of())
+  tab.click("Leave")
+  tab.click("Keep playing")
+  expect tab.is_visible("Lock in")
+  tab.click("Leave")
+  tab.click("Resign")
+  expect tab.texts(css("article small")) == ["Won 0, lost 1", "Not played yet", "Not played yet"]
+}
+
+test "a saved match that breaks the rules isn't loaded" {
+  tab = open_at(hand_of())
+  saved = tab.stored(:local, storage_key) else panic("the match wasn't saved")
+  tab.store(:local, storage_key, saved.replace(`"gap":12`, `"gap":3`))
+  tab.reload()
+  tab.click("Play Dex")
+  expect tab.is_visible("Lock in")
+}

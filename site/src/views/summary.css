@@ -1,0 +1,7 @@
+.summary { --portrait-size: 96px; display: grid; justify-items: center; gap: 12px; text-align: center }
+h2 { color: var(--gold); font-size: 2rem; line-height: 1.1; outline: none }
+p { color: var(--soft); font-size: 1rem }
+.ledger { width: 100% }
+.ledger :global(:is(tr, th, td)) { background: none }
+.ledger :global(td:last-child) { color: var(--gold); font-weight: 700 }
+button { min-width: 130px; min-height: 44px }
