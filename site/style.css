@@ -34,6 +34,10 @@ dialog {
   background: var(--night);
 }
 
+/* Toasts go at the top, where they can't cover the main button. */
+.toasts { --toasts-inset: 8px 0 auto 0; margin-inline: auto }
+.toast { color: var(--cream); background: var(--night); border-color: var(--gold) }
+
 .gained { color: var(--mint) }
 .lost { color: var(--coral) }
 

@@ -2,12 +2,13 @@ import widgets/dialog
 import widgets/toasts
 import ./session
 import ./views/card_table { CardTable }
+import ./views/carrying
 import ./views/lobby { Lobby }
 import ./views/summary { Summary }
 import ./views/top_bar { TopBar }
 
 view Page() {
-  <div class="app dark">
+  <div class="app dark" on.keydown.escape={carrying.cancel()}>
     <TopBar/>
     if session.current is some(game) {
       <CardTable game={game}/>

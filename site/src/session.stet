@@ -62,6 +62,20 @@ pub fn press(slot: Slot) {
   }
 }
 
+// Both slots are as they're drawn, so a card that you've slid is dragged from where the gap was.
+pub fn drop_card(from: Slot, to: Slot) {
+  layout = @your_layout else return
+  if @phase == :arranging {
+    swap(from, to)
+  } else if to == layout.gap or (from == layout.gap and to == @plan.slide) {
+    choose_slide(from)
+  } else if to == @plan.slide {
+    toasts.show("You get only one slide before each column.", duration: 2s)
+  } else {
+    toasts.show("A card can only slide into your gap.", duration: 2s)
+  }
+}
+
 fn choose_slide(slot: Slot) {
   layout = @your_layout else return
   if slot != layout.gap and layout.is_exposed(slot) {

@@ -10,13 +10,17 @@
   &:hover:enabled { box-shadow: 0 0 0 3px rgb(240 196 92 / 0.55) }
 }
 
+.loose:enabled { cursor: grab; touch-action: none }
+
 .pieces { position: absolute; top: var(--your-top); left: var(--inset); pointer-events: none }
 
 .piece {
   position: absolute;
   width: var(--card-width);
   border-radius: var(--card-radius);
-  translate: calc(var(--column) * var(--column-pitch)) calc(var(--row) * var(--row-pitch));
+  translate:
+    calc(var(--column) * var(--column-pitch) + var(--dx))
+    calc(var(--row) * var(--row-pitch) + var(--dy));
   transition: translate 0.32s cubic-bezier(0.3, 0.8, 0.3, 1), scale 0.15s, box-shadow 0.15s;
 }
 
@@ -28,6 +32,7 @@
 
 .exposed { --paper: #c6cbbb; box-shadow: none }
 .picked { z-index: 2; scale: 1.07; box-shadow: 0 0 0 3px var(--gold), 0 10px 22px rgb(0 0 0 / 0.55) }
+.carried { z-index: 6; scale: 1.1; box-shadow: 0 16px 28px rgb(0 0 0 / 0.55); transition: scale 0.15s }
 
 .seen {
   position: absolute;

@@ -4,6 +4,7 @@ import icons { Icon }
 import ../rules/cards { Card }
 import ../rules/layout { Layout, Row, Slot, column_of, row_of, slot_at }
 import ../session
+import ./carrying
 import ./playing_card { CardFace, GapMark }
 
 pub view YourRow(layout: Layout, row: Row) {
@@ -23,13 +24,17 @@ pub view YourRow(layout: Layout, row: Row) {
 
 view YourSlot(layout: Layout, slot: Slot) {
   name = name_of(layout.slots[slot])
+  is_time_to_move = session.phase is some(:arranging | :sliding)
 
   <button
+    id="slot-{slot}"
     class="plain slot"
+    class.loose={layout.can_slide(slot)}
     aria-label={if layout.is_exposed(slot) { "{name}, exposed" } else { name }}
     aria-pressed={session.lifted == slot}
-    disabled={session.phase is not some(:arranging | :sliding)}
+    disabled={not is_time_to_move}
     on.click={session.press(slot)}
+    on.pointerdown={if is_time_to_move and layout.can_slide(slot) { carrying.begin(slot, event) }}
   ></button>
 }
 
@@ -46,11 +51,16 @@ pub view YourCards(layout: Layout) {
 }
 
 view Piece(content: Card?, slot: Slot, is_exposed: Bool) {
+  carried = if carrying.carried?.from == slot { carrying.carried } else { none }
+
   <div
     class="piece"
     class.is-card={content is not none}
     class.exposed={is_exposed}
     class.picked={session.lifted == slot}
+    class.carried={carried is not none}
+    style.--dx="{carried?.dx else 0.0}px"
+    style.--dy="{carried?.dy else 0.0}px"
     style.--row={row_of(slot)}
     style.--column={column_of(slot)}
   >

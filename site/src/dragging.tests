@@ -1,0 +1,70 @@
+import test_tabs { BrowserTab, css, wait }
+import ./rules/samples { checked_to, hand_of }
+import ./table_helpers { drawn_rows, open_at }
+
+with test_tabs
+
+const as_dealt: List<Text> = ["Ks Kh Kd 4c 4s", "Ah Jh 8h 3h 9c", "9s 9d -- 2c 6h"]
+
+test "dragging swaps two cards, and leaves neither picked up" {
+  tab = open_at(hand_of())
+  tab.drag("nine of clubs", "six of hearts")
+  expect drawn_rows(tab) == ["Ks Kh Kd 4c 4s", "Ah Jh 8h 3h 6h", "9s 9d -- 2c 9c"]
+  expect tab.count(css(".picked, .carried")) == 0
+}
+
+test "a finger can tap two cards or drag one, and a touch that's canceled moves nothing" {
+  tab = open_at(hand_of())
+  tab.finger_down("ace of hearts", 10.0, 10.0)
+  tab.finger_move("your gap", 10.0, 10.0)
+  tab.cancel_touch()
+  expect drawn_rows(tab) == as_dealt and tab.count(css(".carried")) == 0
+  tab.finger_down("ace of hearts", 10.0, 10.0)
+  tab.finger_move("your gap", 10.0, 10.0)
+  tab.finger_up()
+  expect drawn_rows(tab)[2] == "9s 9d Ah 2c 6h"
+  tab.tap("ace of hearts")
+  tab.tap("your gap")
+  expect drawn_rows(tab) == as_dealt
+}
+
+fn carry_to_gap(tab: BrowserTab, card: Str) {
+  tab.point_at(card, 10.0, 10.0)
+  tab.pointer_down()
+  tab.point_at("your gap", 10.0, 10.0)
+  expect tab.count(css(".carried")) == 1
+}
+
+test "a drag is dropped by Escape, or when the hand moves on under it" {
+  tab = open_at(hand_of())
+  carry_to_gap(tab, "nine of clubs")
+  if each(true, false) { tab.press("escape") } else { tab.press_in("Lock in", "enter") }
+  tab.pointer_up()
+  expect drawn_rows(tab) == as_dealt and tab.count(css(".carried")) == 0
+}
+
+test "between wagers, only a hidden card can be dragged, and only into the gap" {
+  var hand = checked_to(2, hand_of())
+  hand.bet([0; 3], [0; 3])
+  tab = open_at(hand)
+  tab.drag("ace of hearts, exposed", "your gap")
+  tab.drag("nine of clubs", "six of hearts")
+  expect drawn_rows(tab) == as_dealt and tab.is_visible("A card can only slide into your gap.")
+  tab.drag("nine of clubs", "your gap")
+  expect drawn_rows(tab) == ["Ks Kh Kd 4c 4s", "Ah Jh 8h 3h --", "9s 9d 9c 2c 6h"]
+
+  tab.drag("six of hearts", "your gap")
+  expect drawn_rows(tab) == ["Ks Kh Kd 4c 4s", "Ah Jh 8h 3h --", "9s 9d 9c 2c 6h"]
+  expect tab.is_visible("You get only one slide before each column.")
+}
+
+test "each card is drawn over its own slot, on a desk and on a phone" {
+  tab = open_at(hand_of())
+  (width, height) = each((1280, 720), (860, 600), (768, 1024), (390, 800), (320, 640))
+  tab.set_reduced_motion(true)
+  tab.resize(width, height)
+  wait(1s)
+  (drawing, slot) = (tab.bounding_box(css(".piece", text: "6")), tab.bounding_box("six of hearts"))
+  expect (drawing.x - slot.x).abs() < 1.0 and (drawing.y - slot.y).abs() < 1.0
+  expect not tab.overflows_horizontally(css("html"))
+}

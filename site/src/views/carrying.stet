@@ -1,0 +1,57 @@
+// Dragging one of your cards to another slot.
+import page
+import extra/sortable/dragging { Point }
+import ../rules/layout { Slot }
+import ../session
+
+// The card that's being dragged, and how many pixels it has come.
+pub data Carried { from: Slot, dx: F64 = 0.0, dy: F64 = 0.0 }
+
+pub var carried: Carried? = none
+var pressed_at = Point { x: 0.0, y: 0.0 }
+
+live drag = dragging.drag<Slot>(
+  on.lift: @carried = Carried { from: value },
+  on.follow: follow(),
+  on.drop: put_down(),
+  on.cancel: @carried = none,
+)
+
+// The whole card is a handle, so a finger needn't rest on it first.
+pub fn begin(slot: Slot, event: PointerEvent) {
+  if @drag.begin(slot, event.handle, on_handle: true) {
+    @pressed_at = Point { x: event.client_x, y: event.client_y }
+  }
+}
+
+fn follow() {
+  card = @carried else return
+  now = @drag.pointer
+  @carried = Carried { from: card.from, dx: now.x - @pressed_at.x, dy: now.y - @pressed_at.y }
+}
+
+fn put_down() {
+  card = @carried.take() else return
+  if slot_under(@drag.pointer) is some(to) and to != card.from { session.drop_card(card.from, to) }
+}
+
+fn slot_under(point: Point) -> Slot? {
+  for slot in 0..15 {
+    box = page.rect("#slot-{slot}") else continue
+    if 0.0 <= point.x - box.x <= box.width and 0.0 <= point.y - box.y <= box.height { return slot }
+  }
+
+  none
+}
+
+pub fn cancel() {
+  @drag.stop()
+  @carried = none
+}
+
+// A key or another tab can move the game on in the middle of a drag.
+task let_go {
+  restart on session.current
+
+  cancel()
+}
