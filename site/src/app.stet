@@ -2,13 +2,14 @@ import widgets/dialog
 import widgets/toasts
 import ./session
 import ./views/card_table { CardTable }
-import ./views/carrying
+import ./views/commands
+import ./views/help { Help }
 import ./views/lobby { Lobby }
 import ./views/summary { Summary }
 import ./views/top_bar { TopBar }
 
 view Page() {
-  <div class="app dark" on.keydown.escape={carrying.cancel()}>
+  <div class="app dark" on.keydown={commands.press(event)}>
     <TopBar/>
     if session.current is some(game) {
       <CardTable game={game}/>
@@ -16,6 +17,7 @@ view Page() {
     } else {
       <Lobby/>
     }
+    <Help/>
     <dialog.ConfirmDialog/>
     <toasts.ToastList/>
   </div>

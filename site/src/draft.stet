@@ -1,8 +1,8 @@
 // What you've chosen for your next step, and can still take back.
 import ./game { Step }
-import ./rules/hand { Calls, Phase }
-import ./rules/layout { Layout, Slot, follows }
-import ./rules/pots { Bets }
+import ./rules/hand { Calls, Hand, Phase }
+import ./rules/layout { Layout, Row, Slot, follows }
+import ./rules/pots { Bets, Chips }
 
 pub data Draft {
   // The first of two slots to swap.
@@ -38,5 +38,25 @@ pub fn Draft.choose_slide(edit self, layout: Layout, slot: Slot) {
     @slide = none
   } else if layout.can_slide(slot) {
     @slide = slot
+  }
+}
+
+// You can check, bet half the limit, or bet all of it.
+pub fn bet_choices(limit: Chips) -> List<Chips> {
+  match limit {
+    0 => [0]
+    1 => [0, 1]
+    else => [0, limit / 2, limit]
+  }
+}
+
+// Moves on to a row's next bet, or to its other answer.
+pub fn Draft.cycle(edit self, hand: Hand, row: Row) {
+  pot = hand.pots.rows[row]
+  if pot.standing == :waiting_for(:you) {
+    @calls[row] = not @calls[row]
+  } else if hand.phase == :betting and pot.is_open() {
+    bet = @bets[row]
+    @bets[row] = bet_choices(hand.bet_limit()).first_where(choice => choice > bet) else 0
   }
 }

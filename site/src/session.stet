@@ -100,6 +100,13 @@ pub fn lay_out(order: Order) {
 pub fn set_bet(row: Row, amount: Chips) { @plan.bets[row] = amount }
 pub fn set_call(row: Row, calls: Bool) { @plan.calls[row] = calls }
 
+pub fn cycle_choice(row: Row) {
+  game = @current else return
+  @plan.cycle(game.hand, row)
+}
+
+pub fn put_back() { @plan = Draft { ..@plan, picked: none, slide: none } }
+
 // Confirms the draft. One button does so for every step, so the pause keeps a double click from
 // confirming the next step too, unseen.
 pub action advance() {

@@ -1,14 +1,21 @@
 // The bar along the top of every screen.
 import icons { Icon }
 import ../session
+import ./help
 
 pub view TopBar() {
+  is_seated = session.current is not none
+
   <header>
-    if session.current is not none {
-      <h1>"One Card " <em>"Short"</em></h1>
-      <button class="ghost" aria-label="Leave" on.click={session.leave()}>
-        <Icon name={icons.log_out}/><span>"Leave"</span>
-      </button>
+    if is_seated { <h1>"One Card " <em>"Short"</em></h1> }
+    <Tool label="Rules" on.click={help.show(:rules)}><Icon name={icons.book_open}/></Tool>
+    <Tool label="Ranking" on.click={help.show(:ranking)}><Icon name={icons.list_ordered}/></Tool>
+    if is_seated {
+      <Tool label="Leave" on.click={session.leave()}><Icon name={icons.log_out}/></Tool>
     }
   </header>
+}
+
+view Tool(label: Str, children: view(), ...button) {
+  <button class="ghost" aria-label={label} ...>children() <span>{label}</span></button>
 }

@@ -1,4 +1,5 @@
 // What goes under a row's pot: your bet, your answer, or the news of how it went.
+import ../draft { bet_choices }
 import ../game { Game }
 import ../rival/characters { Rival }
 import ../rules/layout { Row, row_names }
@@ -22,17 +23,15 @@ pub view Wager(game: Game, row: Row) {
 
 view BetChoices(row: Row, limit: Chips) {
   <div class="choices">
-    for amount in 0..=limit {
-      if amount == 0 or amount == limit / 2 or amount == limit {
-        <Choice
-          row={row}
-          label={if amount == 0 { "Check" } else { "Bet {amount}" }}
-          is_chosen={session.plan.bets[row] == amount}
-          on.choose={session.set_bet(row, amount)}
-        >
-          if amount == 0 { "Check" } else { "{amount}" }
-        </Choice>
-      }
+    for amount in bet_choices(limit) {
+      <Choice
+        row={row}
+        label={if amount == 0 { "Check" } else { "Bet {amount}" }}
+        is_chosen={session.plan.bets[row] == amount}
+        on.choose={session.set_bet(row, amount)}
+      >
+        if amount == 0 { "Check" } else { "{amount}" }
+      </Choice>
     }
   </div>
 }

@@ -1,0 +1,59 @@
+import test_tabs { css, open_tab, wait }
+import ./rules/samples { checked_to, hand_of }
+import ./table_helpers { drawn_rows, open_at, prompt, your_holdings }
+
+with test_tabs
+
+test "the ranking is published best first, with a gap wherever four cards will do" {
+  tab = open_tab("/")
+  tab.click("Ranking")
+  expect tab.texts(css(".ranking b")) == [
+    "Straight flush", "Four of a kind", "Full house", "Flush", "Straight", "Three of a kind",
+    "Two pair", "Four-flush", "Four-straight", "Pair", "High card",
+  ]
+  expect tab.count(css(".ranking .gap")) == 7 and tab.count(css(".ranking .face")) == 48
+}
+
+test "reading the rules keeps your bets, and keys don't play the game behind them" {
+  tab = open_at(checked_to(2, hand_of()))
+  tab.click("Bet 4 on the top row")
+  tab.press("?")
+  expect tab.is_visible("A trick to try")
+  tab.press("n")
+  tab.click("Close")
+  expect tab.is_visible("Bet 4")
+}
+
+test "the number keys go round each row's bets" {
+  tab = open_at(checked_to(3, hand_of()))
+  for key in ["1", "1", "2", "3", "3", "3"] { tab.press(key) }
+  expect tab.texts(css(".choices [aria-pressed=true]")) == ["6", "3", "Check"]
+    and tab.is_visible("Bet 9")
+}
+
+test "a key does nothing to a folded row, or out of its turn" {
+  var hand = checked_to(1, hand_of())
+  hand.bet([0; 3], [2, 0, 0])
+  tab = open_at(hand)
+  for key in ["s", "1", "n", "2", "n", "1"] {
+    tab.press(key)
+    wait(1s)
+  }
+
+  expect prompt(tab)[0] == "Wager 2 of 4" and tab.texts(css(".news")) == ["You folded"]
+  expect tab.is_visible("Check all") and your_holdings(tab)[2] == "Pair of nines"
+}
+
+test "S suggests a split, and Escape puts a card back" {
+  tab = open_at(hand_of())
+  tab.press("s")
+  tab.press_in("ace of hearts", "enter")
+  tab.press("escape")
+  tab.press_in("your gap", "enter")
+  expect drawn_rows(tab)[1] == "Ah Jh 8h 6h 3h"
+}
+
+test "nothing that's pressed at random breaks the page" {
+  set_time_limit(120s)
+  open_at(checked_to(each(1, 4), hand_of())).run_random_steps(80)
+}

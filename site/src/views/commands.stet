@@ -1,0 +1,36 @@
+// The keyboard's shortcuts.
+import widgets/shortcuts { Command }
+import ../rules/layout { Row }
+import ../session
+import ./carrying
+import ./help
+
+pub type Shortcut = advance | cycle(Row) | suggest | put_back | ranking | rules
+
+pub const all: List<Command<Shortcut>> = [
+  Command { id: :advance, label: "Confirm, and go on to the next step", keys: "n" },
+  Command { id: :cycle(0), label: "Change your bet or answer on the top row", keys: "1" },
+  Command { id: :cycle(1), label: "Change it on the middle row", keys: "2" },
+  Command { id: :cycle(2), label: "Change it on the bottom row", keys: "3" },
+  Command { id: :suggest, label: "Suggest a split", keys: "s" },
+  Command { id: :put_back, label: "Put a card back", keys: "escape" },
+  Command { id: :ranking, label: "Show the ranking", keys: "r" },
+  Command { id: :rules, label: "Show the rules", keys: "?" },
+]
+
+var listener = shortcuts.Listener()
+
+pub fn press(key: KeyEvent) {
+  shortcut = @listener.press(key, all) else return
+  match shortcut {
+    :advance => session.advance()
+    :cycle(row) => session.cycle_choice(row)
+    :suggest => if session.phase == :arranging { session.lay_out(:suggested) }
+    :put_back => {
+      carrying.cancel()
+      session.put_back()
+    }
+    :ranking => help.show(:ranking)
+    :rules => help.show(:rules)
+  }
+}
