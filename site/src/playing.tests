@@ -107,3 +107,17 @@ test "the game goes on when it can't be saved" {
   confirm(tab, "Check all")
   expect tab.count(css(".news")) == 3
 }
+
+test "you're told when the rival fills an exposed gap, but not a hidden one" {
+  var decoy = checked_to(4, hand_of(rivals: "2d -- 4d 5d 6d  2s 3c 7h Js 3d  Qs Qc 5s 8c Qd"))
+  decoy.bet([0; 3], [0; 3])
+  tab = open_at(decoy)
+  confirm(tab, "Stay and show down")
+  expect tab.is_visible("Prudence slid the three of diamonds into the gap.")
+
+  var secret = checked_to(2, hand_of(rivals: "2d 4d 5d 6d --  2s 3c 3d Js Th  Qs Qc 5s 8c Qh"))
+  secret.bet([0; 3], [0; 3])
+  other = open_at(secret)
+  confirm(other, "Stay and expose column 3")
+  expect other.count(css(".rivals .gap")) == 1 and not other.screen().contains("three of diamonds")
+}

@@ -126,8 +126,14 @@ pub action advance() {
 
 fn play(step: Step) {
   var game = copy @current else return
+  before = game.hand.sight(:you)
   game.play(step, fresh_seed()) catch _ { panic("the page offered a step that the rules refuse") }
   keep(game)
+
+  // This is easy to miss, since a column turns at the same moment.
+  if game.hand.sight(:you).card_in_gap_of(before) is some(card) {
+    toasts.show("{game.rival.title()} slid the {card.name()} into the gap.")
+  }
 }
 
 fn deal_next() {

@@ -24,10 +24,10 @@ pub fn read_row(sight: Sight, row: Row) -> Reading {
   reading
 }
 
-// A gap that has been seen may well stay where it is.
+// A gap that has been seen may stay where it is, or may be a decoy.
 fn chance_of_ending_short(sight: Sight, row: Row) -> F64 {
-  if sight.opposite_row(row).has(:gap) { return 0.8 }
-  if sight.opposite.has(:gap) { 0.1 } else { 1.0 / 3.0 }
+  if sight.opposite_row(row).has(:gap) { return 0.6 }
+  if sight.opposite.has(:gap) { 0.2 } else { 1.0 / 3.0 }
 }
 
 // Adds every hand of `size` cards that starts with `known` and takes the rest from `unseen`.

@@ -1,7 +1,7 @@
 // Divides fourteen cards into the three rows that should win the most between them.
 import random { Rng }
 import ../rules/cards { Card }
-import ../rules/layout { Slots }
+import ../rules/layout { Slots, row_of, slot_at }
 import ../rules/ranking { Strength, strength_of }
 import ./odds { blind_chance }
 
@@ -79,5 +79,15 @@ pub fn disguised_slots(cards: [Card], edit rng: Rng) -> Slots {
     rng.shuffle(edit slots[row * 5..row * 5 + 5])
   }
 
+  if rng.chance(0.5) { plant_decoy(edit slots, edit rng) }
   slots
+}
+
+// Makes a full row look short, by parking one of its early cards in the short row's last column.
+fn plant_decoy(edit slots: Slots, edit rng: Rng) {
+  gap = slots.find(none) else panic("one row is short")
+  parking = slot_at(row_of(gap), 4)
+  slots.swap(gap, parking)
+  full_row = (row_of(gap) + rng.between(1, 2)) % 3
+  slots.swap(parking, slot_at(full_row, rng.below(3)))
 }

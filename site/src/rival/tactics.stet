@@ -2,7 +2,7 @@
 // cards and the exposed ones.
 import random { Rng }
 import ../rules/hand { Calls, table_limit }
-import ../rules/layout { Layout, Slot }
+import ../rules/layout { Layout, Slot, column_of }
 import ../rules/pots { Bets, Chips }
 import ../rules/sight { Sight }
 import ./characters { Rival }
@@ -40,7 +40,11 @@ fn Plan.worth(self, sight: Sight) -> F64 {
   chips
 }
 
-pub fn choose_slide(sight: Sight) -> Slot? { best_plan(sight).slide }
+// A slide is put off until its card is about to be exposed, which gives away the least.
+pub fn choose_slide(sight: Sight) -> Slot? {
+  from = try best_plan(sight).slide
+  if column_of(from) == sight.own.exposed { from } else { none }
+}
 
 // `whim` seeds the rival's bluffs. It has nothing to do with the shuffle.
 pub fn choose_bets(rival: Rival, sight: Sight, whim: Int) -> Bets {

@@ -31,3 +31,10 @@ test "every rival calls with a sure winner, and folds a sure loser" {
     expect choose_calls(rival, hand.sight(:rival))[..2] == [true, false]
   }
 }
+
+test "a rival keeps a decoy open until its last chance, and bets as if it were filled" {
+  hand = hand_of(rivals: "2d -- 4d 5d 6d  2s 3c 7h Js 3d  Qs Qc 5s 8c Qd")
+  slides = [1, 2, 3, 4].map(columns => choose_slide(checked_to(columns, hand).sight(:rival)))
+  expect slides == [none, none, none, 9]
+  expect choose_bets(:prudence, checked_to(4, hand).sight(:rival), 0)[0] == 8
+}

@@ -26,3 +26,8 @@ pub fn cards_among(faces: [Face]) -> List<Card> {
 }
 
 pub fn Sight.opposite_row(self, row: Row) -> [Face] { @opposite[row * 5..row * 5 + 5] }
+
+// The card that the other side has slid into a gap that was showing earlier.
+pub fn Sight.card_in_gap_of(self, earlier: Sight) -> Card? {
+  if @opposite[try earlier.opposite.find(:gap)] is :card(card) { card } else { none }
+}
