@@ -17,7 +17,7 @@ test "your rows are named in full, and the rival's by what's exposed" {
   expect your_holdings(tab)
     == ["Full house, kings over fours", "Four-flush, ace high", "Pair of nines"]
   expect rival_holdings(tab)
-    == ["So far: high card, ace", "So far: high card, eight", "So far: pair of queens"]
+    == ["High card, ace (so far)", "High card, eight (so far)", "Pair of queens (so far)"]
   expect tab.texts(css(".rivals text")) == ["A", "Q", "8", "6", "7", "8", "Q", "gap", "Q"]
   expect tab.count(css(".rivals .diamonds")) == 3 and tab.count(css(".piece.exposed")) == 9
 }

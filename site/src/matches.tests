@@ -43,13 +43,14 @@ test "a match ends early when the rival can't ante, and the win is counted once"
   tab = open_at(hand, rival: "dex")
   confirm(tab, "Stay and show down")
   tab.reload()
-  confirm(tab, "Finish the match")
+  tab.double_click("Finish the match")
+  wait(1s)
   expect tab.is_visible("You beat Dex") and tab.is_visible("You finish with 198 chips to Dex's 2.")
   expect tab.texts(css("td")) == ["1", "+87", "±0", "±0", "+87", "2", "+6", "+3", "+2", "+11"]
   tab.press("escape")
   confirm(tab, "Finish the match")
   tab.click("Choose a rival")
-  expect tab.texts(css("article small")) == ["Not played yet", "Won 1, lost 0", "Not played yet"]
+  expect tab.texts(css("article small")) == ["Won 1, lost 0", "Not played yet", "Not played yet"]
 }
 
 test "exactly the antes are enough to play on, and a chip less isn't" {
@@ -74,7 +75,7 @@ test "leaving a match asks first, and counts as a loss" {
   expect tab.is_visible("Lock in")
   tab.click("Leave")
   tab.click("Resign")
-  expect tab.texts(css("article small")) == ["Won 0, lost 1", "Not played yet", "Not played yet"]
+  expect tab.texts(css("article small")) == ["Not played yet", "Won 0, lost 1", "Not played yet"]
 }
 
 test "a saved match that breaks the rules isn't loaded" {

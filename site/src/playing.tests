@@ -29,8 +29,7 @@ test "the last wager, a slide and the showdown pay what they should" {
   tab.click("nine of clubs")
   confirm(tab, "Slide and show down")
   expect your_holdings(tab)[2] == "Three nines"
-  expect tab.texts(css(".verdict"))
-    == ["Prudence wins −13", "Prudence folded +3", "Prudence wins −10"]
+  expect tab.texts(css(".verdict")) == ["Row lost −13", "Prudence folded +3", "Row lost −10"]
   expect prompt(tab) == ["You lose 20 chips", "You took 1 row, and Prudence took 2."]
   expect tab.texts(css(".is-yours small")) == ["Middle pot"] and tab.count(css(".is-rivals")) == 2
   expect stacks(tab) == ["80", "120"] and tab.texts(css("q")) == ["Look after the pennies."]
@@ -85,7 +84,7 @@ test "a short stack lowers the limit" {
 
 test "a tie is shown as a split pot" {
   tab = open_at(checked_to(5, hand_of(rivals: "2s 3s 5s 6s 7s  Ad Jd 8d 3d 9h  Qs -- Qc 5h 7d")))
-  expect tab.texts(css(".verdict")) == ["You win +5", "Split pot ±0", "Prudence wins −2"]
+  expect tab.texts(css(".verdict")) == ["Row won +5", "Split pot ±0", "Row lost −2"]
   expect prompt(tab) == ["You win 3 chips", "You took 1 row, and Prudence took 1."]
   expect rival_holdings(tab) == ["Flush, seven high", "Four-flush, ace high", "Pair of queens"]
 }
@@ -120,4 +119,11 @@ test "you're told when the rival fills an exposed gap, but not a hidden one" {
   other = open_at(secret)
   confirm(other, "Stay and expose column 3")
   expect other.count(css(".rivals .gap")) == 1 and not other.screen().contains("three of diamonds")
+}
+
+test "you're told whether a card that you slide will stay hidden" {
+  (columns, ending) = each((1, "It stays hidden for now."), (2, "Its column is exposed next."))
+  var hand = checked_to(columns, hand_of())
+  hand.bet([0; 3], [0; 3])
+  expect prompt(open_at(hand))[1].ends_with(ending)
 }

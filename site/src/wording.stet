@@ -2,7 +2,7 @@
 import ./draft { Draft }
 import ./game { Game }
 import ./rival/characters { Rival }
-import ./rules/layout { Layout, Slot, row_names, row_of }
+import ./rules/layout { Layout, Slot, column_of, row_names, row_of }
 import ./rules/pots { Pot }
 import ./rules/showdown { Outcome, total_gain }
 
@@ -13,7 +13,7 @@ pub fn prompt_for(game: Game, draft: Draft) -> Prompt {
   match game.hand.phase {
     :arranging => Prompt {
       title: "Split your fourteen cards",
-      detail: "Choose two cards to swap them. The columns will be exposed from the left.",
+      detail: "Make three poker hands. Drag a card, or choose two, to swap them. The left column is exposed first.",
       button: "Lock in",
     }
     :betting => betting_prompt(game, draft)
@@ -65,18 +65,22 @@ fn rows(count: Int) -> Text { count.with_noun("row", "rows") }
 fn sliding_prompt(layout: Layout, draft: Draft) -> Prompt {
   next = if layout.exposed == 4 { "show down" } else { "expose column {layout.exposed + 1}" }
   title = if layout.exposed == 4 { "Last chance to move your gap" } else { "Move your gap?" }
-  landing = if layout.is_exposed(layout.gap) {
-    "It lands face up, for good."
-  } else {
-    "It lands face down."
-  }
-
+  landing = describe_landing(layout)
   from = draft.slide else {
     detail = "Choose one of your hidden cards to slide into the gap. {landing}"
     return Prompt { title, detail, button: "Stay and {next}" }
   }
 
   Prompt { title, detail: "{describe_slide(layout, from)} {landing}", button: "Slide and {next}" }
+}
+
+fn describe_landing(layout: Layout) -> Text {
+  if layout.is_exposed(layout.gap) { return "It lands face up, for good." }
+  if column_of(layout.gap) == layout.exposed {
+    "Its column is exposed next."
+  } else {
+    "It stays hidden for now."
+  }
 }
 
 fn describe_slide(layout: Layout, from: Slot) -> Text {
@@ -124,9 +128,9 @@ pub fn describe_wager(pot: Pot, rival: Rival) -> Text {
 
 pub fn describe_outcome(outcome: Outcome, rival: Rival) -> Text {
   match (outcome.winner, outcome.is_by_fold) {
-    (some(:you), false) => "You win"
+    (some(:you), false) => "Row won"
     (some(:you), true) => "{rival.title()} folded"
-    (some(:rival), false) => "{rival.title()} wins"
+    (some(:rival), false) => "Row lost"
     (some(:rival), true) => "You folded"
     (none, _) => "Split pot"
   }

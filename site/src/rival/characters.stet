@@ -4,15 +4,15 @@
 // time, bets on `bluffs` of its poor rows, and checks `traps` of its good ones. When it's outbid by
 // the limit, it takes `respect` off its chance of winning.
 pub table Rival | confident: Int | bluffs: Int | traps: Int | respect: Int {
-  prudence      | 85             | 0           | 0          | 35
   dex           | 55             | 40          | 0          | 0
+  prudence      | 85             | 0           | 0          | 35
   odile         | 66             | 15          | 10         | 15
 }
 
 pub fn Rival.title(self) -> Str {
   match self {
-    :prudence => "Prudence"
     :dex => "Dex"
+    :prudence => "Prudence"
     :odile => "Odile"
   }
 }

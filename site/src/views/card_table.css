@@ -33,6 +33,7 @@
 
 .is-yours { background: rgb(134 232 183 / 0.1); box-shadow: inset 0 0 0 1px rgb(134 232 183 / 0.6) }
 .is-rivals { background: rgb(50 8 12 / 0.4); box-shadow: inset 0 0 0 1px rgb(255 148 120 / 0.45) }
+.showdown .is-yours :global(.rivals .slots) { filter: brightness(0.7) }
 
 .lane :global(.slots) { display: flex; gap: var(--gutter) }
 
@@ -47,7 +48,7 @@
   grid-area: middle;
   display: grid;
   align-content: center;
-  gap: 6px;
+  gap: clamp(2px, var(--card-width) / 6 - 7px, 10px);
   padding: 0 16px var(--inset);
 }
 
@@ -69,5 +70,14 @@
     grid-template: "rivals middle" 50% "yours middle" 50% / var(--row-width) clamp(120px, 100vw - 400px, 244px);
   }
 
-  .middle { padding: 0 0 var(--inset) 8px }
+  .lane :global(.holding) { font-size: min(0.82rem, var(--card-width) * 0.28) }
+
+  .lane :global(.holding::before) {
+    content: attr(data-owner);
+    margin-right: 0.5em;
+    color: var(--gold);
+    font: 700 0.85em var(--font-sans);
+  }
+
+  .middle { gap: 6px; padding: 0 0 var(--inset) 8px }
 }

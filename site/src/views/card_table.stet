@@ -13,11 +13,11 @@ import ./your_cards { YourCards, YourRow }
 pub view CardTable(game: Game) {
   live sight = game.hand.sight(:you)
 
-  <main class="table">
+  <main class="table {game.hand.phase.name}">
     <Seats game={game}/>
     <div class="lanes">
       for row in 0..3 { <Lane game={game} sight={@sight} row={row}/> }
-      <YourCards layout={session.plan.preview(@sight.own)}/>
+      <YourCards hand={game.hand}/>
     </div>
     <Dock game={game}/>
   </main>
@@ -37,6 +37,6 @@ view Lane(game: Game, sight: Sight, row: Row) {
       <PotTotal pot={sight.pots.rows[row]} row={row}/>
       <Wager game={game} row={row}/>
     </div>
-    <RivalRow faces={sight.opposite_row(row)}/>
+    <RivalRow owner={game.rival.title()} faces={sight.opposite_row(row)}/>
   </section>
 }

@@ -10,7 +10,7 @@ hgroup p { max-width: 26em; margin-top: 16px; color: var(--soft); font-size: 1.2
 
   display: grid;
   place-items: start center;
-  width: calc(var(--width) * 3.7);
+  width: calc(var(--width) * 3.85);
   height: calc(var(--width) * 1.9);
 }
 
@@ -24,7 +24,7 @@ hgroup p { max-width: 26em; margin-top: 16px; color: var(--soft); font-size: 1.2
   animation: spread 0.8s ease-out;
 }
 
-.fan > div:last-child { order: -1; rotate: 34deg; box-shadow: none }
+.fan > div:last-child { order: -1; rotate: 37deg; box-shadow: none }
 
 @keyframes spread {
   from { rotate: -28deg }

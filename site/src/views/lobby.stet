@@ -55,7 +55,7 @@ view Offer(rival: Rival) {
 }
 
 table reputation(rival: Rival) -> Str {
-  :prudence => "Never bluffs, and scares easily. Start here."
-  :dex      => "Bets on anything, and hates to fold."
-  :odile    => "Bluffs a little, sets traps, and misses nothing."
+  :dex      => "Bluffs too much, and hates to fold. Start here."
+  :prudence => "Never bluffs. When she bets, believe her."
+  :odile    => "Bluffs a little, and checks to set traps."
 }

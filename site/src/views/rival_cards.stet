@@ -4,12 +4,12 @@ import ../rules/ranking { strength_of }
 import ../rules/sight { Face, cards_among }
 import ./playing_card { CardBack, CardFace, GapMark }
 
-pub view RivalRow(faces: [Face]) {
+pub view RivalRow(owner: Str, faces: [Face]) {
   <div class="rivals">
     <div class="slots">
       for column, face in faces key column { <RivalSlot face={face}/> }
     </div>
-    <p class="holding" class.partial={faces.has(:hidden)}>{caption(faces)}</p>
+    <p class="holding" data-owner={owner} class.partial={faces.has(:hidden)}>{caption(faces)}</p>
   </div>
 }
 
@@ -27,5 +27,5 @@ fn caption(faces: [Face]) -> Text {
   cards = cards_among(faces)
   if cards.is_empty() { return "Nothing showing" }
   name = strength_of(cards).name()
-  if faces.has(:hidden) { "So far: {name.lower_ascii()}" } else { name }
+  if faces.has(:hidden) { "{name} (so far)" } else { name }
 }

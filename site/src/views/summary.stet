@@ -14,7 +14,7 @@ pub Line is fields.Fields
 pub view Summary(game: Game) {
   (title, mood) = ending(game)
 
-  <dialog.Dialog aria-label="The match is over" on.close={session.close_summary()}>
+  <dialog.AlertDialog aria-label="The match is over" on.close={session.close_summary()}>
     <div class="summary">
       <Portrait rival={game.rival} mood={mood}/>
       <h2 tabindex="-1" autofocus>{title}</h2>
@@ -27,7 +27,7 @@ pub view Summary(game: Game) {
         <button class="primary" on.click={session.start(game.rival)}>"Rematch"</button>
       </div>
     </div>
-  </dialog.Dialog>
+  </dialog.AlertDialog>
 }
 
 fn ending(game: Game) -> (Text, Mood) {

@@ -11,6 +11,8 @@ button { flex: auto; min-width: 0; min-height: 36px; padding: 0 6px; font-weight
   animation: announce 0.3s 0.4s ease-out backwards;
 }
 
+.verdict strong { margin-left: 0.3em; font-size: 1.15em }
+
 @keyframes announce {
   from { opacity: 0; scale: 0.7 }
 }

@@ -31,6 +31,8 @@
 }
 
 .exposed { --paper: #c6cbbb; box-shadow: none }
+.beaten { filter: brightness(0.7) }
+.inviting .piece:not(.is-card) { animation: invite 0.9s ease-in-out infinite alternate }
 .picked { z-index: 2; scale: 1.07; box-shadow: 0 0 0 3px var(--gold), 0 10px 22px rgb(0 0 0 / 0.55) }
 .carried { z-index: 6; scale: 1.1; box-shadow: 0 16px 28px rgb(0 0 0 / 0.55); transition: scale 0.15s }
 
@@ -47,4 +49,8 @@
 
 @keyframes deal {
   from { opacity: 0; transform: translate(40%, -30%) rotate(10deg) }
+}
+
+@keyframes invite {
+  to { box-shadow: 0 0 18px 2px var(--coral) }
 }

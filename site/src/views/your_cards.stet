@@ -2,6 +2,7 @@
 // so that a card can glide from one row to another.
 import icons { Icon }
 import ../rules/cards { Card }
+import ../rules/hand { Hand }
 import ../rules/layout { Layout, Row, Slot, column_of, row_of, slot_at }
 import ../session
 import ./carrying
@@ -15,7 +16,7 @@ pub view YourRow(layout: Layout, row: Row) {
     <div class="slots">
       for column in 0..5 { <YourSlot layout={shown} slot={slot_at(row, column)}/> }
     </div>
-    <p class="holding" class.gained={change > 0} class.lost={change < 0}>
+    <p class="holding" data-owner="You" class.gained={change > 0} class.lost={change < 0}>
       {shown.strength(row).name()}
       if change > 0 { " ▲" } else if change < 0 { " ▼" }
     </p>
@@ -40,23 +41,37 @@ view YourSlot(layout: Layout, slot: Slot) {
 
 fn name_of(content: Card?) -> Text { content?.name() else "your gap" }
 
-pub view YourCards(layout: Layout) {
-  <div class="pieces" aria-hidden="true">
+// Until the showdown, it's the exposed cards that are dimmed. Then it's the rows that you lost.
+pub view YourCards(hand: Hand) {
+  layout = session.plan.preview(hand.sight(:you).own)
+  is_over = hand.phase == :showdown
+
+  <div
+    class="pieces"
+    class.inviting={hand.phase == :sliding and session.plan.slide is none}
+    aria-hidden="true"
+  >
     // An element that changes its place in the document skips its transition, so these are sorted.
     for content in layout.slots.sorted_by(name_of) key name_of(content) {
       slot = layout.slots.find(content) else continue
-      <Piece content={content} slot={slot} is_exposed={layout.is_exposed(slot)}/>
+      <Piece
+        content={content}
+        slot={slot}
+        is_exposed={layout.is_exposed(slot) and not is_over}
+        is_beaten={is_over and hand.taker(row_of(slot)) == :rival}
+      />
     }
   </div>
 }
 
-view Piece(content: Card?, slot: Slot, is_exposed: Bool) {
+view Piece(content: Card?, slot: Slot, is_exposed: Bool, is_beaten: Bool) {
   carried = if carrying.carried?.from == slot { carrying.carried } else { none }
 
   <div
     class="piece"
     class.is-card={content is not none}
     class.exposed={is_exposed}
+    class.beaten={is_beaten}
     class.picked={session.lifted == slot}
     class.carried={carried is not none}
     style.--dx="{carried?.dx else 0.0}px"
