@@ -21,3 +21,11 @@ test "your rows are named in full, and the rival's by what's exposed" {
   expect tab.texts(css(".rivals text")) == ["A", "Q", "8", "6", "7", "8", "Q", "gap", "Q"]
   expect tab.count(css(".rivals .diamonds")) == 3 and tab.count(css(".piece.exposed")) == 9
 }
+
+test "muting is remembered" {
+  tab = open_at(hand_of())
+  tab.click("Mute")
+  tab.reload()
+  tab.click("Unmute")
+  expect tab.is_visible("Mute")
+}

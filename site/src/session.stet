@@ -10,6 +10,8 @@ import ./orders { Order }
 import ./rival/characters { Rival }
 import ./rules/layout { Row, Slot }
 import ./rules/pots { Chips }
+import ./rules/showdown { total_gain }
+import ./sound { Cue }
 
 pub const storage_key = "one-card-short"
 
@@ -129,11 +131,20 @@ fn play(step: Step) {
   before = game.hand.sight(:you)
   game.play(step, fresh_seed()) catch _ { panic("the page offered a step that the rules refuse") }
   keep(game)
+  sound.play(cue_after(step, game))
 
   // This is easy to miss, since a column turns at the same moment.
   if game.hand.sight(:you).card_in_gap_of(before) is some(card) {
     toasts.show("{game.rival.title()} slid the {card.name()} into the gap.")
   }
+}
+
+fn cue_after(step: Step, game: Game) -> Cue {
+  if game.hand.outcomes() is some(outcomes) {
+    return if total_gain(outcomes) < 0 { :loss } else { :win }
+  }
+
+  if step is :bet(_) | :answer(_) { :chips } else { :card }
 }
 
 fn deal_next() {

@@ -6,5 +6,7 @@ button:hover { color: var(--cream); background: rgb(255 255 255 / 0.1) }
 
 @media (width < 620px) {
   header { height: 44px; padding: 0 4px 0 12px }
+  h1 { font-size: 1.15rem }
+  h1 ~ button { padding-inline: 10px }
   h1 ~ button span { display: none }
 }

@@ -1,6 +1,7 @@
 // The bar along the top of every screen.
 import icons { Icon }
 import ../session
+import ../sound
 import ./help
 
 pub view TopBar() {
@@ -11,6 +12,9 @@ pub view TopBar() {
     <Tool label="Rules" on.click={help.show(:rules)}><Icon name={icons.book_open}/></Tool>
     <Tool label="Ranking" on.click={help.show(:ranking)}><Icon name={icons.list_ordered}/></Tool>
     if is_seated {
+      <Tool label={if sound.is_muted { "Unmute" } else { "Mute" }} on.click={sound.toggle()}>
+        <Icon name={if sound.is_muted { icons.volume_x } else { icons.volume_2 }}/>
+      </Tool>
       <Tool label="Leave" on.click={session.leave()}><Icon name={icons.log_out}/></Tool>
     }
   </header>
