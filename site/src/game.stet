@@ -45,6 +45,9 @@ fn deal(your_chips: Chips, seed: Int) -> Hand {
 pub fn Game.play(edit self, step: Step, whim: Int) {
   claim continues(@hand, old @hand)
 
+  // The rival is never handed your sight, by any route.
+  claim before Hand.sight(side: side) { side == :rival }
+
   match step {
     :arrange(wanted) => @hand.arrange(wanted)
     :lock_in => @hand.lock_in()

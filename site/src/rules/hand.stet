@@ -46,7 +46,7 @@ pub fn Hand.bet_limit(self) -> Int { min(table_limit(@exposed()), @pots.affordab
 
 pub fn Hand.sight(self, side: Side) -> Sight {
   (own, other) = if side == :you { (@yours, @rivals) } else { (@rivals, @yours) }
-  Sight { side, own, opposite: faces_of(other), pots: @pots, bet_limit: @bet_limit() }
+  Sight { own, opposite: faces_of(other), pots: @pots, bet_limit: @bet_limit() }
 }
 
 // The two hands differ in nothing but what you have face down, which may include your gap.

@@ -58,6 +58,10 @@ pub fn Layout.of(slots: Slots) -> Layout? {
   Layout { slots, gap, exposed: 0 }
 }
 
+pub proof fn has_fourteen_cards(layout: Layout) {
+  claim layout.slots.count(content => content is not none) == 14
+}
+
 pub fn Layout.cards(self) -> List<Card> { @slots.filter_map(content => content) }
 
 pub fn Layout.is_exposed(self, slot: Slot) -> Bool { column_of(slot) < @exposed }

@@ -2,12 +2,12 @@
 // from yours.
 import ./cards { Card }
 import ./layout { Layout, Row, Slot }
-import ./pots { Chips, Pots, Side }
+import ./pots { Chips, Pots }
 
 // A slot as the other side sees it. A hidden gap looks just like a hidden card.
 pub type Face = hidden | gap | card(Card)
 
-pub data Sight { side: Side, own: Layout, opposite: List<Face>, pots: Pots, bet_limit: Chips }
+pub data Sight { own: Layout, opposite: List<Face>, pots: Pots, bet_limit: Chips }
 
 pub fn faces_of(layout: Layout) -> List<Face> {
   claim result.size == 15
