@@ -29,3 +29,12 @@ test "muting is remembered" {
   tab.click("Unmute")
   expect tab.is_visible("Mute")
 }
+
+test "the rival remarks on a gap only once it's exposed" {
+  (columns, remark) = each(
+    (1, "I only bet what I can prove."),
+    (2, "Do excuse the draft."),
+    (3, "You've dropped a stitch, dear."),
+  )
+  expect open_at(checked_to(columns, hand_of())).texts(css("q")) == [remark]
+}

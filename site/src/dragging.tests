@@ -56,6 +56,8 @@ test "between wagers, only a hidden card can be dragged, and only into the gap" 
   tab.drag("six of hearts", "your gap")
   expect drawn_rows(tab) == ["Ks Kh Kd 4c 4s", "Ah Jh 8h 3h --", "9s 9d 9c 2c 6h"]
   expect tab.is_visible("You get only one slide before each column.")
+  tab.drag("nine of clubs", "your gap")
+  expect drawn_rows(tab) == as_dealt
 }
 
 test "each card is drawn over its own slot, on a desk and on a phone" {

@@ -1,7 +1,7 @@
 import test_tabs { css, open_tab, wait }
 import ./rules/samples { checked_to, hand_of, rival_sample, your_sample }
 import ./session { storage_key }
-import ./table_helpers { confirm, open_at, stacks }
+import ./table_helpers { confirm, drawn_rows, open_at, stacks }
 
 with test_tabs
 
@@ -9,10 +9,11 @@ test "a whole match is played, and its ledger agrees with the stacks" {
   set_time_limit(120s)
   tab = open_tab("/")
   tab.click("Play Odile")
-  var chips = 100, gains = List<Int>()
+  var chips = 100, gains = List<Int>(), deals = Set<List<Text>>()
   for hand in 1..=5 {
     expect tab.is_visible("Hand {hand} of 5")
     tab.click("Suggest")
+    deals.add(drawn_rows(tab))
     while tab.count(css(".verdict")) == 0 {
       expect tab.count(css(".piece .face")) == 14 and tab.count(css(".piece .gap")) == 1
       expect tab.texts(css(".purse strong, .pot .total")).sum(number) == 200
@@ -26,7 +27,7 @@ test "a whole match is played, and its ledger agrees with the stacks" {
     confirm(tab, if hand < 5 { "Deal hand {hand + 1}" } else { "Finish the match" })
   }
 
-  expect tab.texts(css("td:last-child")).map(number) == gains
+  expect tab.texts(css("td:last-child")).map(number) == gains and deals.size == 5
   expect tab.is_visible("You finish with {chips} chips to Odile's {200 - chips}.")
   tab.click("Rematch")
   expect stacks(tab) == ["90", "90"] and tab.count(css("dialog")) == 0

@@ -23,6 +23,7 @@ test "the last wager, a slide and the showdown pay what they should" {
   confirm(tab, "Bet 20")
   expect tab.texts(css(".news")) == ["Prudence bet 8", "Prudence folded", "You both bet 8"]
   expect pot_totals(tab) == ["22", "6", "20"] and stacks(tab) == ["78", "74"]
+  expect tab.count(css(".coin")) == 48
 
   confirm(tab, "Pay 4")
   expect tab.texts(css(".news"))[0] == "You called Prudence's 8"
@@ -32,6 +33,7 @@ test "the last wager, a slide and the showdown pay what they should" {
   expect tab.texts(css(".verdict")) == ["Row lost −13", "Prudence folded +3", "Row lost −10"]
   expect prompt(tab) == ["You lose 20 chips", "You took 1 row, and Prudence took 2."]
   expect tab.texts(css(".is-yours small")) == ["Middle pot"] and tab.count(css(".is-rivals")) == 2
+  expect tab.texts(css(".piece:not(.beaten)")).sorted() == ["3", "8", "A", "J", "gap"]
   expect stacks(tab) == ["80", "120"] and tab.texts(css("q")) == ["Look after the pennies."]
 
   confirm(tab, "Deal hand 2")
@@ -126,4 +128,12 @@ test "you're told whether a card that you slide will stay hidden" {
   var hand = checked_to(columns, hand_of())
   hand.bet([0; 3], [0; 3])
   expect prompt(open_at(hand))[1].ends_with(ending)
+}
+
+test "a bet isn't carried over to the next wager" {
+  tab = open_at(checked_to(1, hand_of()))
+  for row in ["top", "middle", "bottom"] { tab.click("Bet 2 on the {row} row") }
+  confirm(tab, "Bet 6")
+  confirm(tab, "Stay and expose column 2")
+  expect tab.is_visible("Check all")
 }
