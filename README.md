@@ -30,9 +30,9 @@ These are proved.
 
 - **Each player always has fourteen different cards and exactly one gap,** and no card is held by both (`Layout`, `Hand`). The deal checks that as it runs, and it's proved from there on.
 - **An exposed card never moves,** and is never hidden again. No step of a hand changes which cards a player holds (`Game.play`).
-- **The rival bets using only its own cards and those exposed,** besides the chips on the table. Whatever you have face down, it chooses the same bets, calls and slide (`rival_never_peeks`). That its bluffs are seeded apart from the shuffle isn't proved, and can be seen in session.stet.
-- **No chip is made or lost.** During a hand, the stacks and pots add up to 200. No stack is ever negative, and each side can afford any call (`Pots`, `Game.stack`).
-- **A row's pot goes to the higher score,** unless that side folded, and equal scores split it (`settle`). Working out the scores, and from the right rows, is only tested.
+- **The rival bets using only its own cards and those exposed,** besides the chips on the table. Whatever you have face down, it chooses the same bets, calls and slide (`rival_never_peeks`). That a step plays those very choices is only tested. That its bluffs are seeded apart from the shuffle isn't proved, and can be seen in session.stet.
+- **No chip is made or lost.** The stacks and any unpaid pots always add up to 200. No stack is ever negative, and each side can afford any call (`Pots`, `Game.stack`).
+- **A row is won by the higher score,** unless that side folded, and equal scores tie (`settle`). Working out the scores, and paying the winner, are only tested.
 
 These are only tested.
 

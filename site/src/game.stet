@@ -90,6 +90,16 @@ pub fn Game.stack(self, side: Side) -> Int {
   if side == :you { yours } else { all_chips - yours }
 }
 
+pub proof fn no_chip_is_made_or_lost(game: Game) {
+  spec in_pots = if game.hand.phase == :showdown {
+    0
+  } else {
+    game.hand.pots.rows.sum(pot => pot.total())
+  }
+
+  claim if game.stack(:you) returns yours { yours + game.stack(:rival) + in_pots == 200 }
+}
+
 pub fn Game.is_over(self) -> Bool {
   @hand.phase == :showdown and (@hand_number() == hands_in_match or not can_both_ante(@stack(:you)))
 }

@@ -1,7 +1,7 @@
 .lobby { display: grid; gap: 22px; width: min(1020px, 100%); margin: auto; padding: 0 20px 36px }
 
 .hero { display: grid; grid-template-columns: 1fr auto; align-items: center; gap: 20px }
-h1 { font-size: clamp(2.7rem, 6vw, 4.6rem); line-height: 1; letter-spacing: -0.02em }
+h1 { font-size: clamp(2.7rem, 5.6vw, 4.3rem); line-height: 1; letter-spacing: -0.02em }
 em { color: var(--coral); font-weight: 400 }
 hgroup p { max-width: 26em; margin-top: 16px; color: var(--soft); font-size: 1.2rem; line-height: 1.45 }
 
