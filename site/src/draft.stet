@@ -1,8 +1,8 @@
 // What you've chosen for your next step, and can still take back.
-import ./game { Step }
 import ./rules/hand { Calls, Hand, Phase }
 import ./rules/layout { Layout, Row, Slot, follows }
 import ./rules/pots { Bets, Chips }
+import ./rules/steps { Step }
 
 pub data Draft {
   // The first of two slots to swap.

@@ -11,10 +11,9 @@ import ./rules/hand {
 import ./rules/layout { Layout, Slot, Slots, in_reading_order }
 import ./rules/pots { Bets, Chips, Pots, Side, all_chips, can_both_ante, starting_chips }
 import ./rules/showdown { Outcome, total_gain }
+import ./rules/steps { Step, moves_cards }
 
 pub const hands_in_match = 5
-
-pub type Step = arrange(Slots) | lock_in | bet(Bets) | answer(Calls) | slide(Slot?)
 
 pub type Game {
   pub readonly rival: Rival,
@@ -44,6 +43,8 @@ fn deal(your_chips: Chips, seed: Int) -> Hand {
 // Takes your step, and whichever of the rival's go with it. `whim` seeds the rival's bluffs.
 pub fn Game.play(edit self, step: Step, whim: Int) {
   claim continues(@hand, old @hand)
+  claim if succeeds { moves_cards(step, @hand, old @hand) } else { @hand == old @hand }
+  claim @rival == old @rival and @earlier_hands == old @earlier_hands
 
   // The rival is never handed your sight, by any route.
   claim before Hand.sight(side: side) { side == :rival }

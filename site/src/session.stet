@@ -5,12 +5,13 @@ import widgets/dialog
 import widgets/toasts
 import ./career { Career, Record }
 import ./draft { Draft }
-import ./game { Game, Step }
+import ./game { Game }
 import ./orders { Order }
 import ./rival/characters { Rival }
 import ./rules/layout { Row, Slot }
 import ./rules/pots { Chips }
 import ./rules/showdown { total_gain }
+import ./rules/steps { Step }
 import ./sound { Cue }
 
 pub const storage_key = "one-card-short"

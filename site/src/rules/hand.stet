@@ -1,6 +1,9 @@
 // One hand, from the deal to the showdown.
 import json { Json }
-import ./layout { Exposed, Layout, Row, Slot, Slots, follows }
+import ./layout {
+  Exposed, Layout, Row, Slot, Slots, follows, has_slid, is_legal_slide, is_reordering,
+  slide_between,
+}
 import ./pots { Bets, Pots, Side, all_chips }
 import ./showdown { Outcome, settle, total_gain }
 import ./sight { Sight, faces_of }
@@ -18,6 +21,11 @@ pub type Hand { yours: Layout, rivals: Layout, pub readonly pots: Pots, pub read
   claim (@phase == :arranging) == (@yours.exposed == 0)
   claim (@phase == :showdown) == (@yours.exposed == 5)
   claim (@phase == :answering) == @pots.is_waiting()
+  claim @phase == :showdown or @pots.rows.any(pot => pot.is_open())
+  claim every pub method { continues(self, old self) }
+  claim every pub method {
+    if fails { self == old self }
+  }
 
 pub Hand is Json
 
@@ -28,6 +36,7 @@ pub fn share_no_card(a: Layout, b: Layout) -> Bool {
 pub fn Hand.new(yours: Layout, rivals: Layout, pots: Pots) -> Hand {
   require share_no_card(yours, rivals)
   require yours.exposed == 0 and rivals.exposed == 0 and not pots.is_waiting()
+  require pots.rows.any(pot => pot.is_open())
 
   Hand { yours, rivals, pots, phase: :arranging }
 }
@@ -35,6 +44,15 @@ pub fn Hand.new(yours: Layout, rivals: Layout, pots: Pots) -> Hand {
 // Both sides still have the same cards, and none that was exposed has moved.
 pub spec fn continues(later: Hand, earlier: Hand) -> Bool {
   follows(later.yours, earlier.yours) and follows(later.rivals, earlier.rivals)
+}
+
+// Claims may look at a side's hidden cards, though code can't.
+pub spec fn Hand.layout(self, side: Side) -> Layout {
+  if side == :you { @yours } else { @rivals }
+}
+
+pub spec fn moves_no_card(later: Hand, earlier: Hand) -> Bool {
+  later.yours.slots == earlier.yours.slots and later.rivals.slots == earlier.rivals.slots
 }
 
 pub fn Hand.exposed(self) -> Exposed { @yours.exposed }
@@ -62,21 +80,26 @@ pub proof fn rival_sees_no_secrets(a: Hand, b: Hand) {
 }
 
 pub fn Hand.arrange(edit self, wanted: Slots) {
-  claim continues(self, old self)
+  claim succeeds == (old @phase == :arranging)
+  claim @rivals == old @rivals and @pots == old @pots and @exposed() == old @exposed()
+  claim if succeeds and is_reordering(wanted, old @yours.slots) { @yours.slots == wanted }
 
   if @phase != :arranging { fail Refusal.out_of_turn }
   @yours.arrange(wanted)
 }
 
 pub fn Hand.lock_in(edit self) {
-  claim continues(self, old self)
+  claim succeeds == (old @phase == :arranging)
+  claim moves_no_card(self, old self) and @pots == old @pots
+  claim if succeeds { @exposed() == 1 and @phase == :betting }
 
   if @phase != :arranging { fail Refusal.out_of_turn }
-  @expose(1)
+  @turn_column()
 }
 
 pub fn Hand.bet(edit self, yours: Bets, rivals: Bets) {
-  claim continues(self, old self)
+  claim moves_no_card(self, old self) and @exposed() == old @exposed()
+  claim if succeeds { old @phase == :betting and @phase is :answering | :sliding }
 
   if @phase != :betting { fail Refusal.out_of_turn }
   limit = @bet_limit()
@@ -85,16 +108,31 @@ pub fn Hand.bet(edit self, yours: Bets, rivals: Bets) {
   @phase = if @pots.is_waiting() { :answering } else { :sliding }
 }
 
+// A wager turns no column, unless it leaves every row folded, which ends the hand.
+pub spec fn ends_wager(later: Hand, earlier: Hand) -> Bool {
+  if every pot in later.pots.rows { pot.standing is :folded_by(_) } {
+    later.phase == :showdown
+  } else {
+    later.exposed() == earlier.exposed() and later.phase is :answering | :sliding
+  }
+}
+
 pub fn Hand.answer(edit self, side: Side, calls: Calls) {
-  claim continues(self, old self)
+  claim succeeds == old @is_waiting_for(side)
+  claim moves_no_card(self, old self)
+  claim if succeeds { ends_wager(self, old self) }
 
   if not @is_waiting_for(side) { fail Refusal.out_of_turn }
   for row in 0..3 { @pots.answer(side, row, calls[row]) }
   if @pots.is_waiting() { return }
-  @phase = :sliding
-
-  // With every row folded, there's nothing left to play for.
-  if not @pots.rows.any(pot => pot.is_open()) { @expose(5) }
+  if @pots.rows.any(pot => pot.is_open()) {
+    @phase = :sliding
+  } else {
+    // With every row folded, there's nothing left to play for.
+    @yours.expose(5)
+    @rivals.expose(5)
+    @phase = :showdown
+  }
 }
 
 pub fn Hand.is_waiting_for(self, side: Side) -> Bool {
@@ -103,13 +141,26 @@ pub fn Hand.is_waiting_for(self, side: Side) -> Bool {
 
 // Each side slides one card or none, and then the next column is exposed.
 pub fn Hand.slide(edit self, yours: Slot?, rivals: Slot?) {
-  claim continues(self, old self)
+  claim succeeds
+    == (old @phase == :sliding
+      and is_legal_slide(old @yours, yours)
+      and is_legal_slide(old @rivals, rivals))
+  claim if succeeds {
+    has_slid(@yours, old @yours, yours) and has_slid(@rivals, old @rivals, rivals)
+  }
+
+  claim if succeeds { slide_between(@rivals, old @rivals) == rivals }
+  claim if succeeds {
+    @exposed() == old @exposed() + 1 and @phase is :betting | :showdown
+  }
+
+  claim @pots == old @pots
 
   if @phase != :sliding { fail Refusal.out_of_turn }
   if not allows(@yours, yours) or not allows(@rivals, rivals) { fail Refusal.cannot_slide }
   if yours is some(from) { @yours.slide(from) }
   if rivals is some(from) { @rivals.slide(from) }
-  @expose(@exposed() + 1)
+  @turn_column()
 }
 
 fn allows(layout: Layout, slide: Slot?) -> Bool {
@@ -117,9 +168,10 @@ fn allows(layout: Layout, slide: Slot?) -> Bool {
 }
 
 // The fifth column leaves nothing to wager on, so turning it is the showdown.
-fn Hand.expose(edit self, columns: Exposed) {
-  proved require columns > @exposed() and not @pots.is_waiting()
+fn Hand.turn_column(edit self) {
+  proved require @phase is :arranging | :sliding
 
+  columns = @exposed() + 1
   @yours.expose(columns)
   @rivals.expose(columns)
   @phase = if columns == 5 { :showdown } else { :betting }

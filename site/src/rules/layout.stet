@@ -81,6 +81,26 @@ pub spec fn follows(later: Layout, earlier: Layout) -> Bool {
     }
 }
 
+// Staying is always allowed, and so is sliding a card that's face down.
+pub spec fn is_legal_slide(layout: Layout, slide: Slot?) -> Bool {
+  if slide is some(from) {
+    layout.slots[from] is not none and from % 5 >= layout.exposed
+  } else {
+    true
+  }
+}
+
+// The chosen card, if there is one, was hidden and has gone into the gap. No other card has moved.
+pub spec fn has_slid(later: Layout, earlier: Layout, slide: Slot?) -> Bool {
+  from = slide else return later.slots == earlier.slots
+  is_legal_slide(earlier, slide) and later.slots == earlier.slots.swapped(from, earlier.gap)
+}
+
+// A slide leaves the gap where its card was.
+pub spec fn slide_between(later: Layout, earlier: Layout) -> Slot? {
+  if later.gap == earlier.gap { none } else { later.gap }
+}
+
 // Cards can be swapped freely, but only until the first column is exposed.
 pub fn Layout.swap(edit self, a: Slot, b: Slot) {
   claim follows(self, old self) and @exposed == old @exposed
@@ -89,11 +109,22 @@ pub fn Layout.swap(edit self, a: Slot, b: Slot) {
   if @exposed == 0 { @exchange(a, b) }
 }
 
+pub spec fn is_reordering(wanted: Slots, held: Slots) -> Bool {
+  every a in 0..15 {
+    held.has(wanted[a]) and every b in 0..a { wanted[a] != wanted[b] }
+  }
+}
+
 // Swaps cards until they lie as in `wanted`. Whatever that asks for, no card can be gained or lost.
 pub fn Layout.arrange(edit self, wanted: Slots) {
   claim follows(self, old self) and @exposed == old @exposed
+  claim if @exposed == 0 and is_reordering(wanted, old @slots) { @slots == wanted }
 
   for slot in 0..15 {
+    invariant if @exposed == 0 and is_reordering(wanted, old @slots) {
+      every done in 0..slot { @slots[done] == wanted[done] }
+    }
+
     if @slots.find(wanted[slot]) is some(found) { @swap(slot, found) }
   }
 }
