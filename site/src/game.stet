@@ -11,7 +11,7 @@ import ./rules/hand {
 import ./rules/layout { Layout, Slot, Slots, in_reading_order }
 import ./rules/pots { Bets, Chips, Pots, Side, all_chips, can_both_ante, starting_chips }
 import ./rules/showdown { Outcome, total_gain }
-import ./rules/steps { Step, moves_cards }
+import ./rules/steps { Step, moves_cards, moves_chips }
 
 pub const hands_in_match = 5
 
@@ -44,6 +44,7 @@ fn deal(your_chips: Chips, seed: Int) -> Hand {
 pub fn Game.play(edit self, step: Step, whim: Int) {
   claim continues(@hand, old @hand)
   claim if succeeds { moves_cards(step, @hand, old @hand) } else { @hand == old @hand }
+  claim if succeeds { moves_chips(step, @hand, old @hand) }
   claim @rival == old @rival and @earlier_hands == old @earlier_hands
 
   // The rival is never handed your sight, by any route.

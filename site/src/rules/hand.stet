@@ -4,7 +4,7 @@ import ./layout {
   Exposed, Layout, Row, Slot, Slots, follows, has_slid, is_legal_slide, is_reordering,
   slide_between,
 }
-import ./pots { Bets, Pots, Side, all_chips }
+import ./pots { Bets, Pots, Side, all_chips, antes, took_answer, took_bets }
 import ./showdown { Outcome, settle, total_gain }
 import ./sight { Sight, faces_of }
 
@@ -22,6 +22,12 @@ pub type Hand { yours: Layout, rivals: Layout, pub readonly pots: Pots, pub read
   claim (@phase == :showdown) == (@yours.exposed == 5)
   claim (@phase == :answering) == @pots.is_waiting()
   claim @phase == :showdown or @pots.rows.any(pot => pot.is_open())
+  // No row costs more than its ante and the limits of the wagers so far, which are 2, 4, 6 and 8.
+  claim every row in 0..3 {
+    @pots.rows[row].stake + @pots.rows[row].to_call()
+      <= antes[row] + most_wagered(@yours.exposed, @phase)
+  }
+  claim every pub method { @pots.your_start == old @pots.your_start }
   claim every pub method { continues(self, old self) }
   claim every pub method {
     if fails { self == old self }
@@ -33,10 +39,21 @@ pub fn share_no_card(a: Layout, b: Layout) -> Bool {
   a.slots.all(content => content is none or not b.slots.has(content))
 }
 
+table most_wagered(exposed: Exposed, phase: Phase) -> Int {
+  0 | _        => 0
+  1 | :betting => 0
+  1 | _        => 2
+  2 | :betting => 2
+  2 | _        => 6
+  3 | :betting => 6
+  3 | _        => 12
+  4 | :betting => 12
+  _ | _        => 20
+}
+
 pub fn Hand.new(yours: Layout, rivals: Layout, pots: Pots) -> Hand {
   require share_no_card(yours, rivals)
-  require yours.exposed == 0 and rivals.exposed == 0 and not pots.is_waiting()
-  require pots.rows.any(pot => pot.is_open())
+  require yours.exposed == 0 and rivals.exposed == 0 and pots.holds_only_antes()
 
   Hand { yours, rivals, pots, phase: :arranging }
 }
@@ -61,6 +78,14 @@ pub fn table_limit(exposed: Exposed) -> Int { 2 * exposed }
 
 // The most that may be bet on one row. It rises with each column, unless a stack is running low.
 pub fn Hand.bet_limit(self) -> Int { min(table_limit(@exposed()), @pots.affordable_bet()) }
+
+// A bet is at most 2 for each exposed column, and either side could pay it on every open row.
+pub spec fn are_within_limit(bets: Bets, hand: Hand) -> Bool {
+  open_rows = hand.pots.rows.count(pot => pot.standing is not :folded_by(_))
+  every bet in bets {
+    bet <= 2 * hand.exposed() and every side: Side { bet * open_rows <= hand.pots.stack(side) }
+  }
+}
 
 pub fn Hand.sight(self, side: Side) -> Sight {
   (own, other) = if side == :you { (@yours, @rivals) } else { (@rivals, @yours) }
@@ -98,8 +123,17 @@ pub fn Hand.lock_in(edit self) {
 }
 
 pub fn Hand.bet(edit self, yours: Bets, rivals: Bets) {
+  claim succeeds
+    == (old @phase == :betting
+      and are_within_limit(yours, old self)
+      and are_within_limit(rivals, old self))
   claim moves_no_card(self, old self) and @exposed() == old @exposed()
-  claim if succeeds { old @phase == :betting and @phase is :answering | :sliding }
+  claim if succeeds { @phase is :answering | :sliding }
+  claim if succeeds {
+    every row in 0..3 {
+      took_bets(@pots.rows[row], (old @pots).rows[row], yours[row], rivals[row])
+    }
+  }
 
   if @phase != :betting { fail Refusal.out_of_turn }
   limit = @bet_limit()
@@ -121,6 +155,9 @@ pub fn Hand.answer(edit self, side: Side, calls: Calls) {
   claim succeeds == old @is_waiting_for(side)
   claim moves_no_card(self, old self)
   claim if succeeds { ends_wager(self, old self) }
+  claim every row in 0..3 {
+    took_answer(@pots.rows[row], (old @pots).rows[row], side, calls[row])
+  }
 
   if not @is_waiting_for(side) { fail Refusal.out_of_turn }
   for row in 0..3 { @pots.answer(side, row, calls[row]) }

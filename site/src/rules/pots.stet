@@ -50,6 +50,7 @@ fn staked_if_called(rows: [Pot; 3]) -> Int { rows.sum(pot => pot.stake + pot.to_
 pub type Pots { pub readonly rows: [Pot; 3], pub readonly your_start: Chips }
   // Each side can afford to call everything, so nobody is ever forced to fold.
   claim staked_if_called(@rows) <= min(@your_start, all_chips - @your_start)
+  claim every method { @your_start == old @your_start }
 
 pub Pots is Json
 
@@ -62,6 +63,10 @@ pub fn Pots.new(your_start: Chips) -> Pots {
     rows: [Pot { stake: antes[0] }, Pot { stake: antes[1] }, Pot { stake: antes[2] }],
     your_start,
   }
+}
+
+pub fn Pots.holds_only_antes(self) -> Bool {
+  every row in 0..3 { @rows[row] == (Pot { stake: antes[row] }) }
 }
 
 // The chips that a side hasn't put in a pot.
@@ -83,12 +88,37 @@ pub fn Pots.affordable_bet(self) -> Int {
   if open_rows == 0 { 0 } else { min(@stack(:you), @stack(:rival)) / open_rows }
 }
 
-// Bets on a folded row are ignored.
+// Each side has put its bet in the pot, and the lower has to answer. A folded row takes no bets.
+pub spec fn took_bets(later: Pot, earlier: Pot, yours: Int, rivals: Int) -> Bool {
+  if earlier.standing is :folded_by(_) { return later == earlier }
+  later.your_bet == yours
+    and later.rival_bet == rivals
+    and later.paid_by(:you) == earlier.stake + yours
+    and later.paid_by(:rival) == earlier.stake + rivals
+    and (later.standing == :waiting_for(:you)) == (yours < rivals)
+    and (later.standing == :waiting_for(:rival)) == (rivals < yours)
+    and (later.standing == :level) == (yours == rivals)
+}
+
+// A call matches what the other side has paid, and a fold hands back what wasn't matched.
+pub spec fn took_answer(later: Pot, earlier: Pot, side: Side, calls: Bool) -> Bool {
+  if earlier.standing != :waiting_for(side) { return later == earlier }
+  later.your_bet == earlier.your_bet
+    and later.rival_bet == earlier.rival_bet
+    and if calls {
+      later.standing == :level and later.stake == earlier.paid_by(side.other())
+    } else {
+      later.standing == :folded_by(side) and later.stake == earlier.paid_by(side)
+    }
+}
+
 pub fn Pots.bet(edit self, yours: Bets, rivals: Bets) {
   proved require not @is_waiting()
   proved require yours.all(bet => bet <= @affordable_bet())
     and rivals.all(bet => bet <= @affordable_bet())
-  claim @your_start == old @your_start
+  claim every row in 0..3 {
+    took_bets(@rows[row], (old @rows)[row], yours[row], rivals[row])
+  }
 
   @rows = [
     @rows[0].after_bets(yours[0], rivals[0]),
@@ -104,9 +134,9 @@ fn Pot.after_bets(self, your_bet: Chips, rival_bet: Chips) -> Pot {
   Pot { stake: @stake + min(your_bet, rival_bet), your_bet, rival_bet, standing }
 }
 
-// This does nothing unless the row is waiting for that side.
 pub fn Pots.answer(edit self, side: Side, row: Row, calls: Bool) {
-  claim @your_start == old @your_start
+  claim took_answer(@rows[row], old @rows[row], side, calls)
+  claim every other in 0..3 { other == row or @rows[other] == (old @rows)[other] }
 
   pot = @rows[row]
   if pot.standing != :waiting_for(side) { return }
