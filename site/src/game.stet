@@ -86,6 +86,13 @@ pub fn Game.results(self) -> List<[Outcome; 3]> {
 // The chips in front of a side, to which the pots are added at the showdown.
 pub fn Game.stack(self, side: Side) -> Int {
   claim 0 <= result <= all_chips
+  claim result
+    == @hand.pots.stack(side)
+      + if @hand.phase == :showdown {
+        @hand.winnings(side, 0) + @hand.winnings(side, 1) + @hand.winnings(side, 2)
+      } else {
+        0
+      }
 
   outcomes = @hand.outcomes() else return @hand.pots.stack(side)
   yours = @hand.pots.your_start + total_gain(outcomes)
@@ -102,16 +109,41 @@ pub proof fn no_chip_is_made_or_lost(game: Game) {
   claim if game.stack(:you) returns yours { yours + game.stack(:rival) + in_pots == 200 }
 }
 
+pub proof fn no_hand_costs_over_seventy(game: Game) {
+  claim if game.stack(:you) returns yours { (yours - game.hand.pots.your_start).abs() <= 70 }
+}
+
 pub fn Game.is_over(self) -> Bool {
+  claim result
+    == (@hand.phase == :showdown
+      and (@earlier_hands.size == 4 or @stack(:you) < 10 or @stack(:rival) < 10))
+
   @hand.phase == :showdown and (@hand_number() == hands_in_match or not can_both_ante(@stack(:you)))
 }
 
 pub fn Game.leader(self) -> Side? {
+  claim if @hand.phase == :showdown {
+    every side: Side { (result == side) == (@stack(side) > @stack(side.other())) }
+  }
+
   chips = @stack(:you)
   if chips == starting_chips { none } else if chips > starting_chips { :you } else { :rival }
 }
 
+// A new hand begins with the chips that the last one left.
+pub spec fn is_next_hand(later: Game, earlier: Game) -> Bool {
+  earlier.hand.phase == :showdown
+    and later.hand.phase == :arranging
+    and later.rival == earlier.rival
+    and later.hand.pots.your_start == earlier.stack(:you)
+    and later.hand.pots.holds_only_antes()
+    and later.earlier_hands == earlier.results()
+}
+
 pub fn Game.deal_next(edit self, seed: Int) {
+  claim succeeds == (old @hand.phase == :showdown and not old @is_over())
+  claim if succeeds { is_next_hand(self, old self) } else { self == old self }
+
   outcomes = @hand.outcomes() else fail Refusal.out_of_turn
   if @is_over() { fail Refusal.out_of_turn }
   @hand = deal(@stack(:you), seed)

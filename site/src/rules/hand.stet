@@ -5,6 +5,7 @@ import ./layout {
   slide_between,
 }
 import ./pots { Bets, Pots, Side, all_chips, antes, took_answer, took_bets }
+import ./ranking { strength_of }
 import ./showdown { Outcome, settle, total_gain }
 import ./sight { Sight, faces_of }
 
@@ -214,23 +215,63 @@ fn Hand.turn_column(edit self) {
   @phase = if columns == 5 { :showdown } else { :betting }
 }
 
+// The score of the four or five cards that a side has in a row.
+spec fn Hand.score(self, side: Side, row: Row) -> Int {
+  opaque
+
+  strength_of(@layout(side).slots[5 * row..5 * row + 5].filter_map(content => content)).score()
+}
+
+// A side wins a row that the other has folded, or that nobody has if its cards are the better.
+pub spec fn Hand.is_won_by(self, side: Side, row: Row) -> Bool {
+  if @pots.rows[row].standing is :folded_by(folder) { return folder != side }
+  @score(side, row) > @score(side.other(), row)
+}
+
+// The winner takes a row's whole pot, and a tie halves it.
+pub spec fn Hand.winnings(self, side: Side, row: Row) -> Int {
+  opaque
+
+  pot = @pots.rows[row].total()
+  if @is_won_by(side, row) { pot } else if @is_won_by(side.other(), row) { 0 } else { pot / 2 }
+}
+
+spec fn Hand.is_settled_by(self, outcome: Outcome, row: Row) -> Bool {
+  pot = @pots.rows[row]
+  outcome.stake == pot.stake
+    and (outcome.winner == :you) == @is_won_by(:you, row)
+    and (outcome.winner == :rival) == @is_won_by(:rival, row)
+    and @winnings(:you, row) == pot.paid_by(:you) + outcome.gain()
+    and @winnings(:rival, row) == pot.paid_by(:rival) - outcome.gain()
+}
+
 // This is none until the showdown, since it would give away hidden cards.
 pub fn Hand.outcomes(self) -> [Outcome; 3]? {
   claim (result is none) == (@phase != :showdown)
+  claim if result is some(outcomes) {
+    every row in 0..3 { @is_settled_by(outcomes[row], row) }
+  }
+
   claim if result is some(outcomes) { 0 <= @pots.your_start + total_gain(outcomes) <= all_chips }
 
   if @phase != :showdown { return none }
+  prove @pots.rows[0].stake + @pots.rows[1].stake + @pots.rows[2].stake
+    <= min(@pots.your_start, all_chips - @pots.your_start)
   [@outcome(0), @outcome(1), @outcome(2)]
 }
 
 fn Hand.outcome(self, row: Row) -> Outcome {
-  claim result.stake == @pots.rows[row].stake
+  proved require @phase == :showdown
+  claim @is_settled_by(result, row)
 
   settle(@pots.rows[row], @yours.strength(row), @rivals.strength(row))
 }
 
 // The side that a row's pot goes to, once a fold or the showdown has decided it.
 pub fn Hand.taker(self, row: Row) -> Side? {
+  spec is_decided = @phase == :showdown or not @pots.rows[row].is_open()
+  claim every side: Side { (result == side) == (is_decided and @is_won_by(side, row)) }
+
   if @pots.rows[row].standing is :folded_by(side) { return side.other() }
   (try @outcomes())[row].winner
 }

@@ -6,6 +6,8 @@ import ./layout { Row }
 pub type Side = you | rival
 
 pub fn Side.other(self) -> Side {
+  claim result != self
+
   if self == :you { :rival } else { :you }
 }
 
@@ -71,6 +73,9 @@ pub fn Pots.holds_only_antes(self) -> Bool {
 
 // The chips that a side hasn't put in a pot.
 pub fn Pots.stack(self, side: Side) -> Int {
+  spec paid = @rows[0].paid_by(side) + @rows[1].paid_by(side) + @rows[2].paid_by(side)
+  claim result + paid == if side == :you { @your_start } else { 200 - @your_start }
+
   start = if side == :you { @your_start } else { all_chips - @your_start }
   start - @rows.sum(pot => pot.paid_by(side))
 }

@@ -32,4 +32,8 @@ pub fn Outcome.gain(self) -> Int {
   if winner == :you { @stake } else { -Int(@stake) }
 }
 
-pub fn total_gain(outcomes: [Outcome; 3]) -> Int { outcomes.sum(outcome => outcome.gain()) }
+pub fn total_gain(outcomes: [Outcome; 3]) -> Int {
+  claim result == outcomes[0].gain() + outcomes[1].gain() + outcomes[2].gain()
+
+  outcomes.sum(outcome => outcome.gain())
+}
