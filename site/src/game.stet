@@ -11,7 +11,7 @@ import ./rules/hand {
 import ./rules/layout { Layout, Slot, Slots, in_reading_order }
 import ./rules/pots { Bets, Chips, Pots, Side, all_chips, can_both_ante, starting_chips }
 import ./rules/showdown { Outcome, total_gain }
-import ./rules/steps { Step, moves_cards, moves_chips }
+import ./rules/steps { Step, is_legal, moves_cards, moves_chips }
 
 pub const hands_in_match = 5
 
@@ -23,6 +23,8 @@ pub type Game {
   claim @earlier_hands.size < hands_in_match
   // Chips change hands only by the outcomes of rows.
   claim @hand.pots.your_start == starting_chips + @earlier_hands.sum(total_gain)
+  // The rival answers within your step, so the next move is always yours.
+  claim not @hand.is_waiting_for(:rival)
 
 pub Game is Json
 
@@ -42,6 +44,7 @@ fn deal(your_chips: Chips, seed: Int) -> Hand {
 
 // Takes your step, and whichever of the rival's go with it. `whim` seeds the rival's bluffs.
 pub fn Game.play(edit self, step: Step, whim: Int) {
+  claim succeeds == is_legal(step, old @hand)
   claim continues(@hand, old @hand)
   claim if succeeds { moves_cards(step, @hand, old @hand) } else { @hand == old @hand }
   claim if succeeds { moves_chips(step, @hand, old @hand) }
@@ -54,24 +57,30 @@ pub fn Game.play(edit self, step: Step, whim: Int) {
     :arrange(wanted) => @hand.arrange(wanted)
     :lock_in => @hand.lock_in()
     :bet(bets) => {
-      @hand.bet(bets, @rival_bets(whim))
-      if @hand.is_waiting_for(:rival) { @hand.answer(:rival, @rival_calls()) }
+      @hand.bet(bets, rival_bets(@rival, @hand, whim))
+      if @hand.is_waiting_for(:rival) { @hand.answer(:rival, rival_calls(@rival, @hand)) }
     }
     :answer(calls) => @hand.answer(:you, calls)
-    :slide(from) => @hand.slide(from, @rival_slide())
+    :slide(from) => @hand.slide(from, rival_slide(@hand))
   }
 }
 
-fn Game.rival_bets(self, whim: Int) -> Bets { choose_bets(@rival, @hand.sight(:rival), whim) }
-fn Game.rival_calls(self) -> Calls { choose_calls(@rival, @hand.sight(:rival)) }
-fn Game.rival_slide(self) -> Slot? { choose_slide(@hand.sight(:rival)) }
+fn rival_bets(rival: Rival, hand: Hand, whim: Int) -> Bets {
+  choose_bets(rival, hand.sight(:rival), whim)
+}
+
+fn rival_calls(rival: Rival, hand: Hand) -> Calls { choose_calls(rival, hand.sight(:rival)) }
+fn rival_slide(hand: Hand) -> Slot? { choose_slide(hand.sight(:rival)) }
 
 // Whatever you have face down, the rival bets, calls and slides the same.
 pub proof fn rival_never_peeks(a: Game, b: Game, whim: Int) {
   require a.rival == b.rival and differ_only_in_your_secrets(a.hand, b.hand)
-  claim if a.rival_bets(whim) returns bets { b.rival_bets(whim) == bets }
-  claim if a.rival_calls() returns calls { b.rival_calls() == calls }
-  claim if a.rival_slide() returns slide { b.rival_slide() == slide }
+  claim if rival_bets(a.rival, a.hand, whim) returns bets {
+    rival_bets(b.rival, b.hand, whim) == bets
+  }
+
+  claim if rival_calls(a.rival, a.hand) returns calls { rival_calls(b.rival, b.hand) == calls }
+  claim if rival_slide(a.hand) returns slide { rival_slide(b.hand) == slide }
 
   rival_sees_no_secrets(a.hand, b.hand)
 }

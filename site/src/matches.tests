@@ -87,3 +87,9 @@ test "a saved match that breaks the rules isn't loaded" {
   tab.click("Play Dex")
   expect tab.is_visible("Lock in")
 }
+
+test "nor is one that waits for the rival, since no step could move it on" {
+  var hand = checked_to(1, hand_of())
+  hand.bet([2, 0, 0], [0; 3])
+  expect open_at(hand).is_visible("Play Dex")
+}

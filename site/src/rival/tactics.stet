@@ -2,7 +2,7 @@
 // cards and the exposed ones.
 import random { Rng }
 import ../rules/hand { Calls, table_limit }
-import ../rules/layout { Layout, Slot, column_of }
+import ../rules/layout { Layout, Slot, column_of, is_legal_slide }
 import ../rules/pots { Bets, Chips }
 import ../rules/sight { Sight }
 import ./characters { Rival }
@@ -13,6 +13,8 @@ data Plan { slide: Slot?, chances: List<F64> }
 
 // Finds the slide that should win the most chips. It leaves the gap alone if none would do better.
 fn best_plan(sight: Sight) -> Plan {
+  claim is_legal_slide(sight.own, result.slide)
+
   readings = List.filled_by(3, row => read_row(sight, row))
   var best = plan_for(sight.own, none, readings)
   for from in 0..15 {
@@ -42,12 +44,16 @@ fn Plan.worth(self, sight: Sight) -> F64 {
 
 // A slide is put off until its card is about to be exposed, which gives away the least.
 pub fn choose_slide(sight: Sight) -> Slot? {
+  claim is_legal_slide(sight.own, result)
+
   from = try best_plan(sight).slide
   if column_of(from) == sight.own.exposed { from } else { none }
 }
 
 // `whim` seeds the rival's bluffs. It has nothing to do with the shuffle.
 pub fn choose_bets(rival: Rival, sight: Sight, whim: Int) -> Bets {
+  claim every bet in result { bet <= sight.bet_limit }
+
   var rng = random.new(whim)
   var bets: Bets = [0; 3]
   for row, chance in best_plan(sight).chances {

@@ -1,9 +1,19 @@
 // The steps of a hand, and what the rules say that each one does. `Game.play` is proved to do that.
-import ./hand { Calls, Hand, ends_wager, moves_no_card }
-import ./layout { Slot, Slots, has_slid, is_reordering, slide_between }
+import ./hand { Calls, Hand, are_within_limit, ends_wager, moves_no_card }
+import ./layout { Slot, Slots, has_slid, is_legal_slide, is_reordering, slide_between }
 import ./pots { Bets, Pot, took_answer, took_bets }
 
 pub type Step = arrange(Slots) | lock_in | bet(Bets) | answer(Calls) | slide(Slot?)
+
+// When a step may be taken.
+pub spec fn is_legal(step: Step, hand: Hand) -> Bool {
+  match step {
+    :arrange(_) | :lock_in => hand.phase == :arranging
+    :bet(bets) => hand.phase == :betting and are_within_limit(bets, hand)
+    :answer(_) => hand.phase == :answering
+    :slide(from) => hand.phase == :sliding and is_legal_slide(hand.layout(:you), from)
+  }
+}
 
 // Which cards a step moves, and which columns it turns.
 pub spec fn moves_cards(step: Step, later: Hand, earlier: Hand) -> Bool {
