@@ -9,9 +9,13 @@ import ./rules/hand {
   Calls, Hand, Refusal, continues, differ_only_in_your_secrets, rival_sees_no_secrets,
 }
 import ./rules/layout { Layout, Slot, Slots, in_reading_order }
-import ./rules/pots { Bets, Chips, Pots, Side, all_chips, can_both_ante, starting_chips }
+import ./rules/pots {
+  Bets, Chips, Pots, Side, all_chips, can_both_ante, starting_chips, took_answer,
+}
 import ./rules/showdown { Outcome, total_gain }
 import ./rules/steps { Step, is_legal, moves_cards, moves_chips }
+
+part fair_play
 
 pub const hands_in_match = 5
 
@@ -49,6 +53,9 @@ pub fn Game.play(edit self, step: Step, whim: Int) {
   claim if succeeds { moves_cards(step, @hand, old @hand) } else { @hand == old @hand }
   claim if succeeds { moves_chips(step, @hand, old @hand) }
   claim @rival == old @rival and @earlier_hands == old @earlier_hands
+  claim if succeeds and step is :bet(bets) {
+    after_bets(old self, bets, whim) returns outbid and has_answered(@hand, @rival, outbid)
+  }
 
   // The rival is never handed your sight, by any route.
   claim before Hand.sight(side: side) { side == :rival }
@@ -71,19 +78,6 @@ fn rival_bets(rival: Rival, hand: Hand, whim: Int) -> Bets {
 
 fn rival_calls(rival: Rival, hand: Hand) -> Calls { choose_calls(rival, hand.sight(:rival)) }
 fn rival_slide(hand: Hand) -> Slot? { choose_slide(hand.sight(:rival)) }
-
-// Whatever you have face down, the rival bets, calls and slides the same.
-pub proof fn rival_never_peeks(a: Game, b: Game, whim: Int) {
-  require a.rival == b.rival and differ_only_in_your_secrets(a.hand, b.hand)
-  claim if rival_bets(a.rival, a.hand, whim) returns bets {
-    rival_bets(b.rival, b.hand, whim) == bets
-  }
-
-  claim if rival_calls(a.rival, a.hand) returns calls { rival_calls(b.rival, b.hand) == calls }
-  claim if rival_slide(a.hand) returns slide { rival_slide(b.hand) == slide }
-
-  rival_sees_no_secrets(a.hand, b.hand)
-}
 
 pub fn Game.hand_number(self) -> Int { @earlier_hands.size + 1 }
 
