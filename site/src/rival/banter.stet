@@ -1,5 +1,5 @@
 // What the rivals say. A remark depends only on what both sides can see, so it's never a tell.
-import ../rules/hand { Hand }
+import ../rules/hand { Hand, differ_only_in_secrets, table_shows_no_secrets }
 import ../rules/showdown { total_gain }
 import ./characters { Rival }
 
@@ -19,6 +19,14 @@ pub fn occasion_of(hand: Hand) -> Occasion {
     _ if hand.sight(:you).opposite.has(:gap) => :shows_gap
     else => :waiting
   }
+}
+
+// The occasion picks both the remark and the portrait's mood.
+pub proof fn remark_is_never_a_tell(a: Hand, b: Hand) {
+  require differ_only_in_secrets(a, b)
+  claim if occasion_of(a) returns occasion { occasion_of(b) == occasion }
+
+  table_shows_no_secrets(a, b)
 }
 
 pub table remark(rival: Rival, occasion: Occasion) -> Str {

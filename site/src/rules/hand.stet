@@ -89,6 +89,8 @@ pub spec fn are_within_limit(bets: Bets, hand: Hand) -> Bool {
 }
 
 pub fn Hand.sight(self, side: Side) -> Sight {
+  claim result.own == @layout(side) and result.opposite == faces_of(@layout(side.other()))
+
   (own, other) = if side == :you { (@yours, @rivals) } else { (@rivals, @yours) }
   Sight { own, opposite: faces_of(other), pots: @pots, bet_limit: @bet_limit() }
 }
@@ -103,6 +105,25 @@ pub spec fn differ_only_in_your_secrets(a: Hand, b: Hand) -> Bool {
 pub proof fn rival_sees_no_secrets(a: Hand, b: Hand) {
   require differ_only_in_your_secrets(a, b)
   claim a.sight(:rival) == b.sight(:rival)
+}
+
+// The two hands differ in nothing but what either side has face down.
+pub spec fn differ_only_in_secrets(a: Hand, b: Hand) -> Bool {
+  a.pots == b.pots
+    and a.phase == b.phase
+    and a.yours.exposed == b.yours.exposed
+    and every slot in 0..15 {
+      if slot % 5 < a.yours.exposed {
+        a.yours.slots[slot] == b.yours.slots[slot] and a.rivals.slots[slot] == b.rivals.slots[slot]
+      }
+    }
+}
+
+pub proof fn table_shows_no_secrets(a: Hand, b: Hand) {
+  require differ_only_in_secrets(a, b)
+  claim a.sight(:you).opposite == b.sight(:you).opposite
+  claim a.sight(:rival).opposite == b.sight(:rival).opposite
+  claim if a.phase == :showdown { a == b }
 }
 
 pub fn Hand.arrange(edit self, wanted: Slots) {

@@ -12,6 +12,13 @@ pub data Sight { own: Layout, opposite: List<Face>, pots: Pots, bet_limit: Chips
 pub fn faces_of(layout: Layout) -> List<Face> {
   claim result.size == 15
   claim every slot in 0..15 { (result[slot] == :hidden) == (slot % 5 >= layout.exposed) }
+  claim every slot in 0..15 {
+    match result[slot] {
+      :hidden => true
+      :gap => slot == layout.gap
+      :card(card) => layout.slots[slot] == card
+    }
+  }
 
   List.filled_by(15, slot => face_at(layout, slot))
 }
