@@ -2,7 +2,9 @@
 import json { Json }
 import ./game { Game }
 import ./rival/characters { Rival }
+import ./rules/hand { Refusal }
 import ./rules/pots { Side }
+import ./rules/steps { Step }
 
 pub data Record { won: Int = 0, lost: Int = 0, drawn: Int = 0 }
 
@@ -11,20 +13,37 @@ pub fn Record.summary(self) -> Text {
   if @drawn == 0 { "Won {@won}, lost {@lost}" } else { "Won {@won}, lost {@lost}, drawn {@drawn}" }
 }
 
-pub data Career { game: Game? = none, records: Map<Rival, Record> = Map() }
+// Everything that you can do to what's saved.
+pub type Move = start(Rival) | step(Step) | deal_next | leave
+
+pub type Career { pub readonly game: Game? = none, records: Map<Rival, Record> = Map() }
 pub Career is Json
+
+pub fn Career.new() -> Career { Career {} }
 
 pub fn Career.record(self, rival: Rival) -> Record { @records.get(rival) else Record {} }
 
-// A match is counted by the step that ends it, so it can't be dodged or counted twice.
-pub fn Career.keep(edit self, game: Game) {
-  if game.is_over() and @is_in_match() { @count(game.rival, game.leader()) }
-  @game = game
-}
+// `seed` is for the shuffle if the move deals, and otherwise for the rival's bluffs.
+pub fn Career.make(edit self, move: Move, seed: Int) {
+  match move {
+    :start(rival) => {
+      if @is_in_match() { fail Refusal.out_of_turn }
+      @game = Game(rival, seed)
+    }
+    :step(step) => {
+      edit game = @game else fail Refusal.out_of_turn
+      game.play(step, seed)
 
-// Leaving a match before its end loses it.
-pub fn Career.leave(edit self) {
-  if @game.take() is some(game) and not game.is_over() { @count(game.rival, :rival) }
+      // A match is counted by the step that ends it, so it can't be dodged or counted twice.
+      if game.is_over() { @count(game.rival, game.leader()) }
+    }
+    :deal_next => {
+      edit game = @game else fail Refusal.out_of_turn
+      game.deal_next(seed)
+    }
+    // Leaving a match before its end loses it.
+    :leave => if @game.take() is some(game) and not game.is_over() { @count(game.rival, :rival) }
+  }
 }
 
 pub fn Career.is_in_match(self) -> Bool { @game is some(game) and not game.is_over() }

@@ -3,7 +3,7 @@
 import storage
 import widgets/dialog
 import widgets/toasts
-import ./career { Career, Record }
+import ./career { Career, Move, Record }
 import ./draft { Draft }
 import ./game { Game }
 import ./orders { Order }
@@ -17,7 +17,7 @@ import ./sound { Cue }
 pub const storage_key = "one-card-short"
 
 // If another tab takes a step, this tab's draft is for a moment that has passed.
-live saved = storage.slot(storage_key, Career {}, on.outside_change: start_afresh())
+live saved = storage.slot(storage_key, Career(), on.outside_change: start_afresh())
 
 pub live current = @saved.value.game
 pub var plan = Draft {}
@@ -29,7 +29,7 @@ live your_layout = @current.map(game => game.hand.sight(:you).own)
 // The slot whose card you've picked up, or have slid without yet confirming it.
 pub live lifted = if @plan.slide is none { @plan.picked } else { @your_layout?.gap }
 
-pub fn start(rival: Rival) { keep(Game(rival, fresh_seed())) }
+pub fn start(rival: Rival) { _ = make(:start(rival), @current) }
 
 pub fn record_against(rival: Rival) -> Record { @saved.value.record(rival) }
 
@@ -38,9 +38,9 @@ pub fn close_summary() { @shows_summary = false }
 pub action leave() {
   skip if running
 
+  seen = copy @current
   if @saved.value.is_in_match() and not await asks_to_resign() { return }
-  @saved.change(it => it.leave())
-  start_afresh()
+  _ = make(:leave, seen)
 }
 
 fn asks_to_resign() -> Bool {
@@ -119,7 +119,7 @@ pub action advance() {
   if @plan.step(now) is some(step) {
     play(step)
   } else if @saved.value.is_in_match() {
-    deal_next()
+    _ = make(:deal_next, @current)
   } else {
     @shows_summary = true
   }
@@ -128,10 +128,9 @@ pub action advance() {
 }
 
 fn play(step: Step) {
-  var game = copy @current else return
-  before = game.hand.sight(:you)
-  game.play(step, fresh_seed()) catch _ { panic("the page offered a step that the rules refuse") }
-  keep(game)
+  before = @current?.hand.sight(:you) else return
+  if not make(:step(step), @current) { return }
+  game = @current else panic("a step leaves the match on the table")
   sound.play(cue_after(step, game))
 
   // This is easy to miss, since a column turns at the same moment.
@@ -148,20 +147,25 @@ fn cue_after(step: Step, game: Game) -> Cue {
   if step is :bet(_) | :answer(_) { :chips } else { :card }
 }
 
-fn deal_next() {
-  var game = copy @current else return
-  game.deal_next(fresh_seed()) catch _ { panic("the page offered a deal that the rules refuse") }
-  keep(game)
+// Returns false, and makes no move, if the match is no longer as it was when you chose the move.
+fn make(move: Move, take seen: Game?) -> Bool {
+  is_made = save(move, seen)
+  if not is_made { toasts.show("The match has moved on in another tab.") }
+  start_afresh()
+  is_made
 }
 
-fn keep(game: Game) {
-  @saved.change(it => it.keep(game))
-  start_afresh()
+// The move is made on the newest saved match, of which this tab may not have heard yet.
+fn save(move: Move, seen: Game?) -> Bool {
+  seed = Random.below(1 << 52)
+  @saved.change(career => {
+    if career.game != seen { return false }
+    career.make(move, seed) catch _ { panic("the page offered a move that the rules refuse") }
+    true
+  })
 }
 
 fn start_afresh() {
   @plan = Draft {}
   @shows_summary = false
 }
-
-fn fresh_seed() -> Int { Random.below(1 << 52) }

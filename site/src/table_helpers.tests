@@ -6,19 +6,22 @@ import ./rules/hand { Hand }
 import ./rules/showdown { Outcome }
 import ./session { storage_key }
 
-// Opens the page at this hand, as if it had been saved there. A save whose chips don't add up is
-// refused, so if the stacks aren't even, an earlier hand accounts for that.
+// Opens the page at this hand, as if it had been saved there.
 pub fn open_at(hand: Hand, rival: Str = "prudence") -> BrowserTab {
+  tab = open_blank_tab()
+  tab.store(:local, storage_key, saved_at(hand, rival: rival))
+  tab.visit("/")
+  tab
+}
+
+// A save whose chips don't add up is refused, so if the stacks aren't even, an earlier hand
+// accounts for that.
+pub fn saved_at(hand: Hand, rival: Str = "prudence") -> Text {
   lead = hand.pots.your_start - 100
   split = Outcome { winner: none, is_by_fold: false, stake: 2 }
   decided = Outcome { ..split, winner: if lead > 0 { :you } else { :rival }, stake: lead.abs() }
   earlier = List.filled(if lead == 0 { 0 } else { 1 }, [decided, split, split])
-  saved = json.fill(`{"game": {"rival": ?, "hand": ?, "earlier_hands": ?}}`, rival, hand, earlier)
-
-  tab = open_blank_tab()
-  tab.store(:local, storage_key, saved)
-  tab.visit("/")
-  tab
+  json.fill(`{"game": {"rival": ?, "hand": ?, "earlier_hands": ?}}`, rival, hand, earlier)
 }
 
 // Presses the main button, which has to have this label.

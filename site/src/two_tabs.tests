@@ -1,0 +1,68 @@
+// Tabs share one saved match. A tab that has been asleep may act before it hears of a change.
+import test_tabs { BrowserTab, css, open_tab }
+import ./rules/samples { checked_to, hand_of }
+import ./session { storage_key }
+import ./table_helpers { confirm, drawn_rows, open_at, prompt, saved_at }
+
+with test_tabs
+
+fn save_behind(tab: BrowserTab, saved: Str) {
+  tab.store(:local, storage_key, saved, is_heard: false)
+}
+
+fn records(tab: BrowserTab) -> List<Text> { tab.texts(css("article small")) }
+
+test "a tab that's behind can't rearrange cards that have since been exposed" {
+  tab = open_at(hand_of())
+  save_behind(tab, saved_at(checked_to(3, hand_of())))
+  tab.click("By rank")
+  expect prompt(tab)[0] == "Wager 3 of 4" and drawn_rows(tab)[0] == "Ks Kh Kd 4c 4s"
+  expect tab.is_visible("The match has moved on in another tab.")
+}
+
+test "a tab that's behind can't bring back a match that has been counted" {
+  tab = open_at(hand_of())
+  other = open_tab("/")
+  before = other.stored(:local, storage_key) else panic("the match wasn't saved")
+  other.click("Leave")
+  other.click("Resign")
+  resigned = other.stored(:local, storage_key) else panic("the record wasn't saved")
+  other.close()
+
+  tab.store(:local, storage_key, before)
+  save_behind(tab, resigned)
+  confirm(tab, "Lock in")
+  expect records(tab) == ["Not played yet", "Won 0, lost 1", "Not played yet"]
+}
+
+test "a lobby that's behind can't replace a match, and so dodge its loss" {
+  tab = open_tab("/")
+  save_behind(tab, saved_at(checked_to(3, hand_of())))
+  tab.click("Play Dex")
+  expect prompt(tab)[0] == "Wager 3 of 4"
+}
+
+test "leaving a match that's over doesn't resign one that another tab has begun" {
+  var won = checked_to(1, hand_of(your_chips: 187))
+  won.bet([1; 3], [0; 3])
+  won.answer(:rival, [false; 3])
+  tab = open_at(won)
+  expect tab.is_visible("Finish the match")
+  save_behind(tab, saved_at(hand_of()))
+  tab.click("Leave")
+  expect tab.is_visible("Lock in")
+}
+
+test "two tabs that resign at once lose one match, and not the next one too" {
+  first = open_at(hand_of())
+  second = open_tab("/")
+  first.click("Leave")
+  second.click("Leave")
+  second.click("Resign")
+  second.click("Play Dex")
+  first.click("Resign")
+  expect first.is_visible("Lock in")
+  second.click("Leave")
+  second.click("Resign")
+  expect records(first) == ["Won 0, lost 1", "Won 0, lost 1", "Not played yet"]
+}
