@@ -1,12 +1,21 @@
 import widgets/dialog
 import widgets/toasts
+import ./career { Career }
 import ./session
+import ./sound
 import ./views/card_table { CardTable }
 import ./views/commands
 import ./views/help { Help }
 import ./views/lobby { Lobby }
 import ./views/summary { Summary }
 import ./views/top_bar { TopBar }
+
+// No handler changes the saved match or the records but by `session.save`, which makes one move.
+claim never uses Storage.set except [session.save, sound.toggle]
+claim never uses Career.make except [session.make_if_current]
+
+// Each handler draws a new seed for its move, so no bluff shares a seed with a shuffle.
+claim before Career.make(seed: used) { Random.below(1 << 52) returned used }
 
 view Page() {
   <div class="app dark" on.keydown={commands.press(event)}>

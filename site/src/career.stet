@@ -1,10 +1,12 @@
 // All that's saved in the browser: the match on the table, and how the earlier ones ended.
 import json { Json }
-import ./game { Game }
+import random
+import ./game { Game, is_new_match, is_next_hand, is_step }
+import ./rival/tactics
 import ./rival/characters { Rival }
 import ./rules/hand { Refusal }
 import ./rules/pots { Side }
-import ./rules/steps { Step }
+import ./rules/steps { Step, is_legal }
 
 pub data Record { won: Int = 0, lost: Int = 0, drawn: Int = 0 }
 
@@ -25,6 +27,20 @@ pub fn Career.record(self, rival: Rival) -> Record { @records.get(rival) else Re
 
 // `seed` is for the shuffle if the move deals, and otherwise for the rival's bluffs.
 pub fn Career.make(edit self, move: Move, seed: Int) {
+  claim succeeds == is_allowed(move, old @game)
+  claim if succeeds { is_move(move, self, old self) } else { identical(self, old self) }
+
+  // No match is dodged or counted twice.
+  claim every rival: Rival {
+    @matches_begun(rival)
+      == (old self).matches_begun(rival) + if succeeds and move == :start(rival) { 1 } else { 0 }
+  }
+
+  // The seed is the only one that's used, and never for both a shuffle and a bluff.
+  claim before random.new(used) { used == seed }
+  claim random.new.calls.size <= 1
+  claim game.deal never called or tactics.choose_bets never called
+
   match move {
     :start(rival) => {
       if @is_in_match() { fail Refusal.out_of_turn }
@@ -55,4 +71,47 @@ fn Career.count(edit self, rival: Rival, winner: Side?) {
     some(:rival) => record.lost += 1
     none => record.drawn += 1
   }
+}
+
+spec fn is_allowed(move: Move, current: Game?) -> Bool {
+  match move {
+    :start(_) => current?.is_over() else true
+    :step(step) => current is some(game) and is_legal(step, game.hand)
+    :deal_next => current is some(game) and game.hand.phase == :showdown and not game.is_over()
+    :leave => true
+  }
+}
+
+// All that a move does, to the match and to the records.
+pub spec fn is_move(move: Move, later: Career, earlier: Career) -> Bool {
+  changes_match = match (move, later.game, earlier.game) {
+    (:start(rival), some(game), _) => is_new_match(game, rival)
+    (:step(step), some(game), some(before)) => is_step(step, game, before)
+    (:deal_next, some(game), some(before)) => is_next_hand(game, before)
+    (:leave, none, _) => true
+    else => false
+  }
+
+  is_allowed(move, earlier.game)
+    and changes_match
+    and every rival: Rival { is_counted(rival, later, earlier) }
+}
+
+// A record changes only as a match against that rival ends. More than half the chips win it.
+spec fn is_counted(rival: Rival, later: Career, earlier: Career) -> Bool {
+  (now, before) = (later.record(rival), earlier.record(rival))
+  added = (now.won - before.won, now.lost - before.lost, now.drawn - before.drawn)
+  if not earlier.is_playing(rival) or later.is_playing(rival) { return added == (0, 0, 0) }
+  ended = later.game else return added == (0, 1, 0)
+  chips = ended.stack(:you)
+  added == if chips > 100 { (1, 0, 0) } else if chips < 100 { (0, 1, 0) } else { (0, 0, 1) }
+}
+
+spec fn Career.is_playing(self, rival: Rival) -> Bool {
+  @game is some(game) and game.rival == rival and not game.is_over()
+}
+
+spec fn Career.matches_begun(self, rival: Rival) -> Int {
+  record = @record(rival)
+  record.won + record.lost + record.drawn + if @is_playing(rival) { 1 } else { 0 }
 }

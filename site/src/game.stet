@@ -32,7 +32,16 @@ pub type Game {
 
 pub Game is Json
 
+pub spec fn is_new_match(game: Game, rival: Rival) -> Bool {
+  game.rival == rival
+    and game.earlier_hands.is_empty()
+    and game.hand.phase == :arranging
+    and game.hand.pots.holds_only_antes()
+}
+
 pub fn Game.new(rival: Rival, seed: Int) -> Game {
+  claim is_new_match(result, rival)
+
   Game { rival, hand: deal(starting_chips, seed) }
 }
 
@@ -46,13 +55,18 @@ fn deal(your_chips: Chips, seed: Int) -> Hand {
   Hand(yours, rivals, Pots(your_chips))
 }
 
+pub spec fn is_step(step: Step, later: Game, earlier: Game) -> Bool {
+  continues(later.hand, earlier.hand)
+    and moves_cards(step, later.hand, earlier.hand)
+    and moves_chips(step, later.hand, earlier.hand)
+    and later.rival == earlier.rival
+    and later.earlier_hands == earlier.earlier_hands
+}
+
 // Takes your step, and whichever of the rival's go with it. `whim` seeds the rival's bluffs.
 pub fn Game.play(edit self, step: Step, whim: Int) {
   claim succeeds == is_legal(step, old @hand)
-  claim continues(@hand, old @hand)
-  claim if succeeds { moves_cards(step, @hand, old @hand) } else { @hand == old @hand }
-  claim if succeeds { moves_chips(step, @hand, old @hand) }
-  claim @rival == old @rival and @earlier_hands == old @earlier_hands
+  claim if succeeds { is_step(step, self, old self) } else { self == old self }
   claim if succeeds and step is :bet(bets) {
     after_bets(old self, bets, whim) returns outbid and has_answered(@hand, @rival, outbid)
   }

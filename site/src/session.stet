@@ -3,7 +3,7 @@
 import storage
 import widgets/dialog
 import widgets/toasts
-import ./career { Career, Move, Record }
+import ./career { Career, Move, Record, is_move }
 import ./draft { Draft }
 import ./game { Game }
 import ./orders { Order }
@@ -157,12 +157,19 @@ fn make(move: Move, take seen: Game?) -> Bool {
 
 // The move is made on the newest saved match, of which this tab may not have heard yet.
 fn save(move: Move, seen: Game?) -> Bool {
+  claim make_if_current called
+
   seed = Random.below(1 << 52)
-  @saved.change(career => {
-    if career.game != seen { return false }
-    career.make(move, seed) catch _ { panic("the page offered a move that the rules refuse") }
-    true
-  })
+  @saved.change(career => make_if_current(edit career, move, seen, seed))
+}
+
+fn make_if_current(edit career: Career, move: Move, seen: Game?, seed: Int) -> Bool {
+  claim result == (old career.game == seen)
+  claim if result { is_move(move, career, old career) } else { identical(career, old career) }
+
+  if career.game != seen { return false }
+  career.make(move, seed) catch _ { panic("the page offered a move that the rules refuse") }
+  true
 }
 
 fn start_afresh() {

@@ -7,7 +7,7 @@ import ./help
 
 pub type Shortcut = advance | cycle(Row) | suggest | put_back | ranking | rules
 
-pub const all: List<Command<Shortcut>> = [
+pub live all: List<Command<Shortcut>> = [
   Command { id: :advance, label: "Confirm, and go on to the next step", keys: "n" },
   Command { id: :cycle(0), label: "Change your bet or answer on the top row", keys: "1" },
   Command { id: :cycle(1), label: "Change it on the middle row", keys: "2" },
@@ -21,7 +21,7 @@ pub const all: List<Command<Shortcut>> = [
 var listener = shortcuts.Listener()
 
 pub fn press(key: KeyEvent) {
-  shortcut = @listener.press(key, all) else return
+  shortcut = @listener.press(key, @all) else return
   match shortcut {
     :advance => session.advance()
     :cycle(row) => session.cycle_choice(row)
