@@ -2,6 +2,8 @@
 // of Sökö, or Canadian stud: poker's own, with two more categories between a pair and two pair.
 import ./cards { Card, Suit, ace, rank_name, rank_plural }
 
+part ranking_laws
+
 // The categories go from weakest to strongest. The page publishes this very table.
 pub table Category | title: Str        | meaning: Str                        | example: Str {
   high_card        | "High card"       | "None of the above"                 | "As Jd 8c 4h"
@@ -34,18 +36,27 @@ pub fn Strength.score(self) -> Int {
 pub fn strength_of(cards: [Card]) -> Strength {
   require cards.size <= 5
 
-  ranks = cards.map(card => Tiebreak(card.rank)).sorted().reversed()
+  plain = by_ranks(ranks_of(cards))
+  suit = long_suit(cards) else return plain
+  suited: Category = if suit_size(cards, suit) == 5 { :flush } else { :four_flush }
+  if not plain.is_below(suited) { return plain }
+  if plain.category == :straight { return Strength { ..plain, category: :straight_flush } }
+  ranked(suited, suit_first(cards, suit))
+}
+
+fn Strength.is_below(self, category: Category) -> Bool { Int(@category) < Int(category) }
+
+fn ranks_of(cards: [Card]) -> List<Tiebreak> {
+  highest_first(cards.map(card => Tiebreak(card.rank)))
+}
+
+fn highest_first(ranks: [Tiebreak]) -> List<Tiebreak> { ranks.sorted().reversed() }
+
+// What the ranks make, leaving suits aside. They come highest first.
+fn by_ranks(ranks: [Tiebreak]) -> Strength {
   sets = by_sets(ranks)
-  if Int(sets.category) >= Int(Category.two_pair) { return sets }
-
-  match (as_run(ranks, 5), as_suited(cards, 5)) {
-    (some(run), some(_)) => return ranked(:straight_flush, run)
-    (none, some(suited)) => return ranked(:flush, suited)
-    (some(run), none) => return ranked(:straight, run)
-    (none, none) => {}
-  }
-
-  if as_suited(cards, 4) is some(suited) { return ranked(:four_flush, suited) }
+  if not sets.is_below(:two_pair) { return sets }
+  if as_run(ranks, 5) is some(run) { return ranked(:straight, run) }
   if as_run(ranks, 4) is some(run) { return ranked(:four_straight, run) }
   sets
 }
@@ -94,10 +105,20 @@ fn ace_high(rank: Tiebreak) -> Int {
   if rank == 1 { ace } else { rank }
 }
 
-// If `length` cards share a suit, returns their ranks, highest first, and then the one left over.
-fn as_suited(cards: [Card], length: Int) -> List<Tiebreak>? {
-  suit = try Suit.all.first_where(suit => cards.count(card => card.suit == suit) == length)
-  cards.sorted_by(card => (card.suit != suit, -card.rank)).map(card => card.rank)
+// The suit that four of the cards share, or all five.
+fn long_suit(cards: [Card]) -> Suit? {
+  proved require cards.size <= 5
+  claim every suit: Suit { (result == suit) == (suit_size(cards, suit) >= 4) }
+
+  Suit.all.first_where(suit => suit_size(cards, suit) >= 4)
+}
+
+fn suit_size(cards: [Card], suit: Suit) -> Int { cards.count(card => card.suit == suit) }
+
+// The suit's ranks, highest first, and then the one that's left over.
+fn suit_first(cards: [Card], suit: Suit) -> List<Tiebreak> {
+  ranks_of(cards.filter(card => card.suit == suit))
+    + ranks_of(cards.filter(card => card.suit != suit))
 }
 
 // The hand as a player would say it, such as "Pair of kings".
