@@ -3,6 +3,7 @@
 import ./cards { Card, Suit, ace, rank_name, rank_plural }
 
 part ranking_laws
+part ranking_lemmas
 
 // The categories go from weakest to strongest. The page publishes this very table.
 pub table Category | title: Str        | meaning: Str                        | example: Str {
@@ -35,6 +36,7 @@ pub fn Strength.score(self) -> Int {
 // The best that these cards make. It takes fewer than four too, for a row that's partly exposed.
 pub fn strength_of(cards: [Card]) -> Strength {
   require cards.size <= 5
+  claim never panics
 
   plain = by_ranks(ranks_of(cards))
   suit = long_suit(cards) else return plain
@@ -47,6 +49,9 @@ pub fn strength_of(cards: [Card]) -> Strength {
 fn Strength.is_below(self, category: Category) -> Bool { Int(@category) < Int(category) }
 
 fn ranks_of(cards: [Card]) -> List<Tiebreak> {
+  claim is_permutation(result, cards.map(card => Tiebreak(card.rank)))
+  claim every i in 1..result.size { result[i - 1] >= result[i] }
+
   highest_first(cards.map(card => Tiebreak(card.rank)))
 }
 
@@ -54,6 +59,10 @@ fn highest_first(ranks: [Tiebreak]) -> List<Tiebreak> { ranks.sorted().reversed(
 
 // What the ranks make, leaving suits aside. They come highest first.
 fn by_ranks(ranks: [Tiebreak]) -> Strength {
+  require ranks.size <= 5
+  claim never panics
+  claim if is_row(ranks) { is_best_by_ranks(result, ranks) }
+
   sets = by_sets(ranks)
   if not sets.is_below(:two_pair) { return sets }
   if as_run(ranks, 5) is some(run) { return ranked(:straight, run) }
@@ -62,6 +71,9 @@ fn by_ranks(ranks: [Tiebreak]) -> Strength {
 }
 
 fn ranked(category: Category, ranks: [Tiebreak]) -> Strength {
+  require ranks.size <= 5
+  claim result.category == category and every i in 0..5 { result.ranks[i] == rank_at(ranks, i) }
+
   var padded: [Tiebreak; 5] = [0; 5]
   for i, rank in ranks { padded[i] = rank }
   Strength { category, ranks: padded }
@@ -69,7 +81,12 @@ fn ranked(category: Category, ranks: [Tiebreak]) -> Strength {
 
 // What the ranks make by matching alone. They come highest first.
 fn by_sets(ranks: [Tiebreak]) -> Strength {
-  ordered = ranks.sorted_by(rank => -copies(ranks, rank))
+  require ranks.size <= 5
+  claim if is_row(ranks) { result == sets_in(ranks) }
+
+  // The larger set comes first, and then the higher rank.
+  ordered = ranks.sorted_by(rank => -(15 * copies(ranks, rank) + rank))
+  proof sets_are_ordered(ranks, ordered)
   largest = if ordered.first() is some(rank) { copies(ranks, rank) } else { 0 }
   second = if ordered.get(largest) is some(rank) { copies(ranks, rank) } else { 0 }
   ranked(category_of_sets(largest, second), ordered)
@@ -88,12 +105,34 @@ table category_of_sets(largest: Int, second: Int) -> Category {
 
 // If `length` ranks are in a run, returns the highest such run and then the rank that's left over.
 fn as_run(ranks: [Tiebreak], length: Int) -> List<Tiebreak>? {
+  require ranks.size <= 5 and 4 <= length <= 5
+  claim never panics
+  claim every top in length..=ace {
+    if is_run(ranks, top, length) { result is some(run) and run.size > 0 and run[0] >= top }
+  }
+
+  claim if result is some(run) {
+    length <= run.size <= 5
+      and is_run(ranks, run[0], length)
+      and every i in 0..length { run[i] == run[0] - i }
+  }
+
+  claim if result is some(run) and is_row(ranks) {
+    run.size == ranks.size and every rank in run { rank > 0 }
+  }
+
   var found = 0
-  for low in reverse 1..=ace {
+  for low in reverse 1..ace + 1 {
+    invariant 0 <= found < length and low + found <= ace + 1
+    invariant every rank in low..low + found { has_rank(ranks, rank) }
+    invariant not has_rank(ranks, low + found)
+    invariant every top in low + length - 1..=ace { not is_run(ranks, top, length) }
+
     found = if ranks.has(ace_high(low)) { found + 1 } else { 0 }
     if found == length {
       run: List<Tiebreak> = List.filled_by(length, i => low + length - 1 - i)
       spare = ranks.sum(rank => Int(rank)) - run.sum(ace_high)
+      proof one_rank_is_spare(ranks, run, spare)
       return if spare == 0 { run } else { run + [spare] }
     }
   }

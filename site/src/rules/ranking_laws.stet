@@ -8,15 +8,44 @@ pub proof fn higher_line_wins(a: Strength, b: Strength) {
   claim (a.score() == b.score()) == (a == b)
 }
 
-spec fn has_higher_ranks(a: Strength, b: Strength) -> Bool {
-  any i in 0..5 {
-    a.ranks[i] > b.ranks[i] and every j in 0..i { a.ranks[j] == b.ranks[j] }
-  }
+// A row is put on the best line that its cards make.
+pub proof fn row_gets_its_best_line(cards: [Card], category: Category) {
+  require could_be_dealt(cards)
+  claim if category == strength_of(cards).category { makes(cards, category) }
+  claim if Int(category) > Int(strength_of(cards).category) { not makes(cards, category) }
+
+  ranks = ranks_of(cards)
+  ranks_are_a_row(cards)
+  sets_are_counted(ranks)
+  prove has_suit(cards, 4) == (long_suit(cards) is not none)
+  prove has_suit(cards, 5) == (long_suit(cards) is some(suit) and suit_size(cards, suit) == 5)
+  prove is_best_by_ranks(by_ranks(ranks), ranks)
 }
 
+// Whatever card fills a row's gap, the row gets stronger.
+pub proof fn gap_is_below_any_card(four: [Card], five: [Card], fifth: Card) {
+  require four.size == 4 and five == four + [fifth] and could_be_dealt(five)
+  claim strength_of(four).score() < strength_of(five).score()
+
+  (before, after) = (strength_of(four), strength_of(five))
+  (short, full) = (ranks_of(four), ranks_of(five))
+  rank_is_inserted(four, five, fifth)
+  fifth_rank_helps(short, full, fifth.rank, by_ranks(short), by_ranks(full))
+  prove after == by_ranks(full) or Int(after.category) > Int(by_ranks(full).category)
+  if long_suit(four) is some(suit) and before != by_ranks(short) {
+    prove suit_size(five, suit) == 4 + one_if(fifth.suit == suit)
+    prove long_suit(five) == suit and before.category == :four_flush
+    if fifth.suit != suit { fifth_is_left_over(four, five, fifth, suit) }
+  }
+
+  prove is_stronger(after, before)
+  higher_line_wins(after, before)
+}
+
+// A row is as strong in one order as in any other.
 pub proof fn order_is_ignored(a: [Card], b: [Card]) {
   require a.size <= 5 and is_permutation(a, b)
-  claim if strength_of(a) returns strength { strength_of(b) == strength }
+  claim strength_of(a) == strength_of(b)
 
   ranks_ignore_order(a, b)
   prove every suit: Suit { suit_size(a, suit) == suit_size(b, suit) }
@@ -28,16 +57,64 @@ pub proof fn order_is_ignored(a: [Card], b: [Card]) {
   }
 }
 
-proof fn ranks_ignore_order(a: [Card], b: [Card]) {
-  require a.size <= 5 and is_permutation(a, b)
-  claim ranks_of(a) == ranks_of(b)
-
-  sorting_ignores_order(a.map(card => Tiebreak(card.rank)), b.map(card => Tiebreak(card.rank)))
+spec fn has_higher_ranks(a: Strength, b: Strength) -> Bool {
+  (x, y) = (a.ranks, b.ranks)
+  (x[0], x[1], x[2], x[3], x[4]) > (y[0], y[1], y[2], y[3], y[4])
 }
 
-proof fn sorting_ignores_order(a: [Tiebreak], b: [Tiebreak]) {
-  require a.size <= 5 and is_permutation(a, b)
-  claim highest_first(a) == highest_first(b)
+// One deck can't make five of a kind.
+spec fn could_be_dealt(cards: [Card]) -> Bool {
+  cards.size == 4 or (cards.size == 5 and any card in cards { card.rank != cards[4].rank })
+}
 
-  prove a.sorted() == b.sorted()
+// What each published line means.
+spec fn makes(cards: [Card], category: Category) -> Bool {
+  ranks = ranks_of(cards)
+  match category {
+    :high_card => true
+    :pair => has_set(ranks, 2)
+    :four_straight => has_run(ranks, 4)
+    :four_flush => has_suit(cards, 4)
+    :two_pair => has_set_and_pair(ranks, 2)
+    :three_of_a_kind => has_set(ranks, 3)
+    :straight => has_run(ranks, 5)
+    :flush => has_suit(cards, 5)
+    :full_house => has_set_and_pair(ranks, 3)
+    :four_of_a_kind => has_set(ranks, 4)
+    :straight_flush => has_run(ranks, 5) and has_suit(cards, 5)
+  }
+}
+
+spec fn has_suit(cards: [Card], size: Int) -> Bool {
+  any suit: Suit { cards.count(card => card.suit == suit) >= size }
+}
+
+spec fn has_set(ranks: [Tiebreak], size: Int) -> Bool {
+  any rank in ranks { ranks.count(held => held == rank) >= size }
+}
+
+spec fn has_set_and_pair(ranks: [Tiebreak], size: Int) -> Bool {
+  any rank in ranks {
+    ranks.count(held => held == rank) >= size
+      and any other in ranks { other != rank and ranks.count(held => held == other) >= 2 }
+  }
+}
+
+spec fn has_run(ranks: [Tiebreak], length: Int) -> Bool {
+  any top in length..=ace { is_run(ranks, top, length) }
+}
+
+spec fn is_run(ranks: [Tiebreak], top: Int, length: Int) -> Bool {
+  has_rank(ranks, top)
+    and has_rank(ranks, top - 1)
+    and has_rank(ranks, top - 2)
+    and has_rank(ranks, top - 3)
+    and (length == 4 or has_rank(ranks, top - 4))
+}
+
+// An ace counts as 1 too.
+spec fn has_rank(ranks: [Tiebreak], rank: Int) -> Bool {
+  any held in ranks {
+    held == if rank == 1 { ace } else { rank }
+  }
 }
