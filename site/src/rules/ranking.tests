@@ -59,10 +59,44 @@ test "the ranking agrees with trying the cards in every order" (seed: u32) {
   var rng = random.new(seed)
   cards = likely_hand(edit rng)
   for size in 4..=5 {
-    strength = strength_of(cards[..size])
-    expect (Int(strength.category), strength.ranks.map(rank => Int(rank)))
-      == best_reading([], cards[..size])
+    expect reading_of(cards[..size]) == best_reading([], cards[..size])
   }
+}
+
+test "ties are broken as the model says for every choice of ranks, suited or not" {
+  set_time_limit(180s)
+  (size, choices) = each((4, 1820), (5, 6175))
+  hands = unsuited_hands(size)
+  expect hands.size == choices
+  for hand in hands {
+    for cards in [hand] + suited_forms(hand) { expect reading_of(cards) == best_reading([], cards) }
+  }
+}
+
+// One hand for each choice of ranks. The suits go round, so no four cards share one.
+fn unsuited_hands(size: Int) -> List<List<Card>> {
+  if size == 0 { return [[]] }
+  unsuited_hands(size - 1).flat_map(hand => {
+    next = deck.filter(card => Int(card.suit) == size % 4 and not hand.has(card))
+    next.filter(card => hand.all(held => held.rank <= card.rank)).map(card => hand + [card])
+  })
+}
+
+// The same ranks in spades, with each card in turn as a heart, and with none.
+fn suited_forms(hand: [Card]) -> List<List<Card>> {
+  forms = List.filled_by(hand.size + 1, heart => {
+    List.filled_by(hand.size, i => Card {
+      ..hand[i],
+      suit: if i == heart { :hearts } else { :spades },
+    })
+  })
+
+  forms.filter(cards => Set.of(cards).size == cards.size)
+}
+
+fn reading_of(cards: [Card]) -> (Int, List<Int>) {
+  strength = strength_of(cards)
+  (Int(strength.category), strength.ranks.map(rank => Int(rank)))
 }
 
 test "a fifth card always makes a row stronger, so the gap is always a weakness" (seed: u32) {
