@@ -1,6 +1,6 @@
 // What you've chosen for your next step, and can still take back.
 import ./rules/hand { Calls, Hand, Phase }
-import ./rules/layout { Layout, Row, Slot, follows }
+import ./rules/layout { Layout, Row, Slot, follows, has_slid, is_legal_slide }
 import ./rules/pots { Bets, Chips }
 import ./rules/steps { Step }
 
@@ -26,6 +26,7 @@ pub fn Draft.step(self, phase: Phase) -> Step? {
 // Your layout as it's drawn, which is with the slide already made.
 pub fn Draft.preview(self, layout: Layout) -> Layout {
   claim follows(result, layout)
+  claim if is_legal_slide(layout, @slide) { has_slid(result, layout, @slide) }
 
   var shown = layout
   if @slide is some(from) { shown.slide(from) }
@@ -34,6 +35,8 @@ pub fn Draft.preview(self, layout: Layout) -> Layout {
 
 // Choosing either end of the slide takes it back, and choosing another hidden card replaces it.
 pub fn Draft.choose_slide(edit self, layout: Layout, slot: Slot) {
+  claim if is_legal_slide(layout, old @slide) { is_legal_slide(layout, @slide) }
+
   if slot == layout.gap or @slide == slot {
     @slide = none
   } else if layout.can_slide(slot) {
@@ -43,6 +46,8 @@ pub fn Draft.choose_slide(edit self, layout: Layout, slot: Slot) {
 
 // You can check, bet half the limit, or bet all of it.
 pub fn bet_choices(limit: Chips) -> List<Chips> {
+  claim result.has(0) and result.has(limit) and every bet in result { bet <= limit }
+
   match limit {
     0 => [0]
     1 => [0, 1]

@@ -48,6 +48,11 @@ pub fn Game.new(rival: Rival, seed: Int) -> Game {
 fn deal(your_chips: Chips, seed: Int) -> Hand {
   claim result.pots.your_start == your_chips
 
+  // The rival lays out its rows from fourteen cards, and so is shown none of yours.
+  claim any disguised_slots(held, _) returned slots {
+    held.size == 14 and result.layout(:rival).slots == slots
+  }
+
   var rng = random.new(seed)
   cards = rng.sample(deck, 28)
   yours = Layout.of(in_reading_order(cards[..14])) else panic("a card was dealt twice")
