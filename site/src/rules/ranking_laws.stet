@@ -47,13 +47,14 @@ pub proof fn order_is_ignored(a: [Card], b: [Card]) {
   require a.size <= 5 and is_permutation(a, b)
   claim strength_of(a) == strength_of(b)
 
+  // The ranking reads the sorted ranks, and then the long suit, and neither depends on the order.
   ranks_ignore_order(a, b)
   prove every suit: Suit { suit_size(a, suit) == suit_size(b, suit) }
   prove long_suit(a) == long_suit(b)
+
   if long_suit(a) is some(suit) {
     ranks_ignore_order(a.filter(card => card.suit == suit), b.filter(card => card.suit == suit))
     ranks_ignore_order(a.filter(card => card.suit != suit), b.filter(card => card.suit != suit))
-    prove suit_first(a, suit) == suit_first(b, suit)
   }
 }
 

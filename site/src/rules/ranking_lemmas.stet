@@ -13,10 +13,6 @@ spec fn rank_at(ranks: [Tiebreak], i: Int) -> Tiebreak { ranks.get(i) else 0 }
 proof fn ranks_are_a_row(cards: [Card]) {
   require could_be_dealt(cards)
   claim is_row(ranks_of(cards))
-
-  ranks = ranks_of(cards)
-  prove ranks.all(rank => rank >= 2)
-  prove every card in cards { ranks.has(card.rank) }
 }
 
 proof fn ranks_ignore_order(a: [Card], b: [Card]) {
@@ -186,8 +182,6 @@ proof fn rank_is_inserted(four: [Card], five: [Card], fifth: Card) {
   claim is_insertion(ranks_of(five), ranks_of(four), fifth.rank)
 
   (short, full, rank) = (ranks_of(four), ranks_of(five), Tiebreak(fifth.rank))
-  prove five.map(card => Tiebreak(card.rank)) == four.map(card => Tiebreak(card.rank)) + [rank]
-  prove short.all(held => held >= 2) and short.any(held => held != rank)
   sorting_inserts(short, full, rank)
 }
 
@@ -205,7 +199,6 @@ proof fn sorting_inserts(short: [Tiebreak], full: [Tiebreak], rank: Tiebreak) {
     min(c, max(d, rank)),
     min(d, rank),
   ]
-  prove short + [rank] == [a, b, c, d, rank]
   prove is_permutation(short + [rank], inserted)
   permutation_sorted(full, inserted, (x, y) => x > y)
 }
@@ -222,15 +215,7 @@ proof fn fifth_rank_helps(
     and is_best_by_ranks(after, full)
   claim is_stronger(after, before) and before.category != :straight
 
-  fifth_rank_helps_sets(short, full, rank)
-  prove every held in 1..=ace { has_rank(full, held) or not has_rank(short, held) }
-  prove not has_run(short, 5)
   prove if has_run(short, 4) { is_run(full, before.ranks[0], 4) }
-}
-
-proof fn fifth_rank_helps_sets(short: [Tiebreak], full: [Tiebreak], rank: Int) {
-  require is_insertion(full, short, rank)
-  claim is_stronger(sets_in(full), sets_in(short))
 }
 
 proof fn fifth_is_left_over(four: [Card], five: [Card], fifth: Card, suit: Suit) {
