@@ -23,33 +23,73 @@ SPEC.md leaves these open, or can be read another way.
 - The ranking is poker's, with a four-straight and then a four-flush between a pair and two pair, as in Sökö. A gap is lower than any card.
 - A hidden gap looks like a hidden card. A card that slides into an exposed gap lands face up, and stays there.
 - A fold gives up one row, whose hidden cards can still be borrowed. If all three are folded, the hand ends.
+- Tabs share one match. If it has moved on in another tab since you chose a move, or since you were asked whether to resign, your move is dropped and the page says so.
 
 ## The rules that it keeps
 
-These are proved.
+### Proved
 
-- **Each player always has fourteen different cards and exactly one gap,** and no card is held by both (`Layout`, `Hand`). The deal checks that as it runs, and it's proved from there on.
-- **An exposed card never moves,** and is never hidden again. No step of a hand changes which cards a player holds (`Game.play`).
-- **The rival bets using only its own cards and those exposed,** besides the chips on the table. Whatever you have face down, it chooses the same bets, calls and slide (`rival_never_peeks`). That a step plays those very choices is only tested. That its bluffs are seeded apart from the shuffle isn't proved, and can be seen in session.stet.
-- **No chip is made or lost.** The stacks and any unpaid pots always add up to 200. No stack is ever negative, and each side can afford any call (`Pots`, `Game.stack`).
-- **A row is won by the higher score,** unless that side folded, and equal scores tie (`settle`). Working out the scores, and paying the winner, are only tested.
+Each of these says where its proof stops. None covers a call that panics, or what the page draws.
 
-These are only tested.
+**The cards** (rules/layout.stet, rules/steps.stet, `Game.play`)
 
-- **One published ranking covers rows of five cards and of four.** The page lists the table that the code ranks by. The tests count the categories of every hand of either size, and compare generated hands with a slow model.
-- Legal steps are accepted, the steps come in order, the betting limits hold, and a match ends when it should.
+- Each player always has fourteen different cards and exactly one gap, and no card is held by both. The deal checks that as it runs, and it's proved from there on.
+- An exposed card never moves, and is never hidden again. No step changes which cards a player holds.
+- Arranging puts your cards in the order that you asked for. After the lock-in, only a slide moves a card. Each side then moves one hidden card at most, into its gap, and yours is the one that you chose.
+- The lock-in and each slide turn just one column, and a wager comes after each of the first four. A wager turns none, unless it leaves all three rows folded, which ends the hand.
+- Every legal step is accepted. Any other is refused, and changes nothing.
+
+**The ranking,** for rows of four cards and of five (rules/ranking_laws.stet)
+
+- A row is put on the best published line that its cards make, and a higher line always wins. The claim's meaning for each line is written apart from the words that the page shows.
+- A gap is below any card: whatever card fills it, the row gets stronger.
+- The order of a row's cards doesn't matter.
+- Within a line, the first tie-breaking rank that differs decides. That the right ranks are listed for that, and so that suits never break a tie, is only tested.
+
+**The chips** (rules/pots.stet, rules/hand.stet, game.stet)
+
+- No chip is made or lost. The stacks and any unpaid pots always add up to 200. No stack is ever negative, and each side can afford any call.
+- Neither side bets more on a row than 2 for each exposed column, or than the shorter stack could pay on every open row. So no hand costs more than 70.
+- A pot takes just what was bet or called on its row, and a bet that isn't called goes back.
+- At the showdown, each pot is paid to the side that didn't fold it, or else to the better row. A tie halves it.
+- The next hand starts with the chips that the last one left. A match ends after five hands, or when a side can't ante, and the larger stack wins it.
+
+**The rival** (fair_play.stet, rival/banter.stet)
+
+- It bets using only its own cards and those exposed, besides the chips on the table. For a given seed, a step plays the same bets and slide for it whatever you have face down, and whatever you bet or slide in that step. Its calls may depend on your bets, but not on your hidden cards.
+- Its bluffs are seeded apart from the shuffle. The handler that makes a move draws its seed at random, and a move never both deals and bets. That the browser's random numbers are independent is assumed.
+- It's handed just fourteen cards to split. That they're the ones that it lays out is only tested, and the order of its rows and columns does come from the shuffle's generator.
+- The occasion for its remark and its expression depends on neither side's hidden cards, so it's never a tell.
+
+**What's saved** (app.stet, career.stet, session.stet)
+
+- A move starts a match when none is unfinished, takes one legal step, deals the next hand after a showdown, or leaves. It's dropped if the saved match isn't the one that you were looking at.
+- Each match is counted once, against its own rival, by the move that ends it. Leaving early is a loss.
+- No handler saves anything except through `session.save` and the mute button's `sound.toggle`. That those few lines save one move, or the muting, and nothing else, is only tested. Claims about a page are experimental in Stet.
+
+### Checked as it runs
+
+- The deal gives each side fourteen cards of its own.
+- The page offers only moves that the rules accept. Any other would panic, and save nothing.
+- A saved match has valid cards, chips and turn, or it isn't loaded. Nothing checks that it came from fair play.
+
+### Only tested
+
+- The page lists the table that the code ranks by. The tie-breaks agree with a slow model for every choice of ranks, suited or not, and the categories of all hands of either size have the known counts.
+- Until the showdown, the page's text, the rival's slots and its expression are the same whatever it has face down.
 - The rivals play sensibly, and beat a player who bets at random.
-- What the page shows and does: its cards and figures, the rival's hidden cards staying out of the document, dragging, the keys, saving and a second tab.
+- What the page shows and does: its cards and figures, dragging, the keys, saving, and a second tab, even one that's behind.
 
-How the sounds sound isn't tested. The saved match has the rival's cards in it, so someone who reads the browser's storage can cheat.
+How the sounds sound isn't tested. The saved match has the rival's cards in it, so someone who reads or edits the browser's storage can cheat. That storage has no lock, so if two tabs move within a few milliseconds, one move may replace the other.
 
 ## The code
 
 | In site/src | What it has |
 |-|-|
-| rules/ | The cards, the ranking, a layout, the pots, a hand, and what each side may see of it |
+| rules/ | The cards, the ranking, a layout, the pots, a hand, its steps, and what each side may see of it |
 | rival/ | How a rival splits its cards, reads yours, bets, slides and talks |
-| game.stet, career.stet | A match, and your record of them |
+| game.stet, career.stet | A match, your record of them, and the moves that change either |
+| fair_play.stet | The proofs that the rival doesn't cheat |
 | draft.stet, orders.stet, wording.stet | Choices that aren't confirmed yet, the sorts, and what the table says |
 | session.stet, sound.stet | The page's state, and its sounds |
 | views/ | The screens and drawings, each with its styles |
