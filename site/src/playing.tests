@@ -15,6 +15,14 @@ test "locking in exposes one column, and a double click doesn't skip the wager" 
   expect tab.is_disabled("nine of clubs")
 }
 
+test "nor does a slow double click" {
+  tab = open_at(hand_of())
+  tab.click("Lock in")
+  wait(450ms)
+  tab.click(css("#advance"))
+  expect prompt(tab)[0] == "Wager 1 of 4"
+}
+
 test "the last wager, a slide and the showdown pay what they should" {
   tab = open_at(checked_to(4, hand_of(rivals: "2d 3d 4d 5d 6d  2s 3c 7h Js Qd  Qs Qc Qh 8c --")))
   tab.click("Bet 4 on the top row")
