@@ -1,0 +1,62 @@
+// A step can't be taken back, so one gesture never does more than its first press did.
+import test_tabs { BrowserTab, css, wait }
+import ./rules/hand { Hand, Phase }
+import ./rules/samples { checked_to, hand_of }
+import ./session { storage_key }
+import ./table_helpers { open_at, prompt }
+
+with test_tabs
+
+fn hand_in(phase: Phase) -> Hand {
+  if phase == :arranging { return hand_of() }
+  var hand = checked_to(if phase == :showdown { 5 } else { 2 }, hand_of())
+  if phase == :answering { hand.bet([0; 3], [2; 3]) }
+  if phase == :sliding { hand.bet([0; 3], [0; 3]) }
+  hand
+}
+
+// What's saved, and what's chosen but not yet confirmed.
+fn state_of(tab: BrowserTab) -> (Text?, List<Text>, List<Text>) {
+  (tab.stored(:local, storage_key), prompt(tab), tab.texts(css("[aria-pressed=true], .picked")))
+}
+
+// With no sound, the simulated browser will do, and it's much quicker than Chromium.
+fn open_in_each_phase() -> BrowserTab {
+  phase = each(Phase.arranging, Phase.betting, Phase.answering, Phase.sliding, Phase.showdown)
+  tab = open_at(hand_in(phase))
+  tab.click("Mute")
+  tab
+}
+
+test "in any phase, a key that's held does no more than it did as it went down" {
+  set_time_limit(120s)
+  tab = open_in_each_phase()
+  for key in ["1", "2", "3", "s", "r", "escape", "?", "escape", "n", "enter", "space"] {
+    tab.key_down(key)
+    pressed = state_of(tab)
+    for _ in 0..2 {
+      wait(600ms)
+      tab.key_repeat(key)
+      expect state_of(tab) == pressed
+    }
+
+    tab.key_up(key)
+    tab.focus(if tab.count(css("dialog")) == 0 { css("#advance") } else { "Close" })
+  }
+}
+
+test "in any phase, two clicks within half a second are one step, and a later click is another" {
+  set_time_limit(120s)
+  tab = open_in_each_phase()
+  tab.click(css("#advance"))
+  clicked = state_of(tab)
+  for _ in 0..7 {
+    wait(70ms)
+    tab.click(css("#advance"))
+    expect state_of(tab) == clicked
+  }
+
+  wait(70ms)
+  tab.click(css("#advance"))
+  expect state_of(tab) != clicked
+}
