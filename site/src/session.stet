@@ -16,6 +16,9 @@ import ./sound { Cue }
 
 pub const storage_key = "one-card-short"
 
+// This is the usual setting, for which a page can't ask.
+const double_click_time = 500ms
+
 // If another tab takes a step, this tab's draft is for a moment that has passed.
 live saved = storage.slot(storage_key, Career(), on.outside_change: start_afresh())
 
@@ -124,7 +127,7 @@ pub action advance() {
     @shows_summary = true
   }
 
-  await sleep(400ms)
+  await sleep(double_click_time)
 }
 
 fn play(step: Step) {

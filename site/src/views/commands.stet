@@ -22,6 +22,9 @@ var listener = shortcuts.Listener()
 
 pub fn press(key: KeyEvent) {
   shortcut = @listener.press(key, @all) else return
+
+  // A key that's held would otherwise play the rest of the match.
+  if key.repeat { return }
   match shortcut {
     :advance => session.advance()
     :cycle(row) => session.cycle_choice(row)
