@@ -93,3 +93,22 @@ test "nor is one that waits for the rival, since no step could move it on" {
   hand.bet([2, 0, 0], [0; 3])
   expect open_at(hand).is_visible("Play Dex")
 }
+
+test "a match that can't be read doesn't take your record with it, and you're told" {
+  tab = open_at(hand_of())
+  tab.click("Leave")
+  tab.click("Resign")
+  tab.click("Play Dex")
+  saved = tab.stored(:local, storage_key) else panic("the match wasn't saved")
+  tab.store(:local, storage_key, saved.replace(`"arranging"`, `"betting"`))
+  tab.reload()
+  expect tab.texts(css("article small")) == ["Not played yet", "Won 0, lost 1", "Not played yet"]
+  expect tab.is_visible("Your saved game couldn't be read in full, so any match in it has gone.")
+
+  tab.click("Play Odile")
+  tab.click("Leave")
+  tab.click("Resign")
+  tab.reload()
+  expect tab.texts(css("article small")) == ["Not played yet", "Won 0, lost 1", "Won 0, lost 1"]
+  expect tab.count(css(".alert")) == 0
+}
