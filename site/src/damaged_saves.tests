@@ -1,0 +1,49 @@
+// A save may have been written by another version of the page, or by hand.
+import test_tabs { css, open_blank_tab }
+import ./rules/samples { checked_to, hand_of }
+import ./session { storage_key }
+import ./table_helpers { saved_at }
+
+with test_tabs
+
+const records = `"records": [["odile", {"won": 3, "lost": 2, "drawn": 1}]]`
+const word_bytes = ascii_set_where(c => c is 'a'..='z' | '0'..='9' | '_')
+
+// Where each name, word and number starts and ends.
+fn words_in(text: Str) -> List<(Int, Int)> {
+  var words = List<(Int, Int)>(), at = 0
+  while at < text.size {
+    end = text.bytes.skip(at, word_bytes)
+    if end > at { words.push((at, end)) }
+    at = end + 1
+  }
+
+  words
+}
+
+test "whatever is wrong with a saved match, it's loaded or you're told, and your record stays" {
+  set_time_limit(120s)
+  var hand = checked_to(2, hand_of(your_chips: 60))
+  hand.bet([0, 2, 4], [4, 2, 0])
+  hand.answer(:rival, [false; 3])
+  saved = saved_at(hand)
+  tab = open_blank_tab()
+  tab.visit("/")
+  for (start, end) in words_in(saved)[1..] {
+    word = saved[start..end]
+    damage: Text = if word.to_int() is some(number) { "{number + 1}" } else { "null" }
+    tab.store(
+      :local,
+      storage_key,
+      "{saved[..start]}{damage}{saved[end..saved.size - 1]}, {records}\}",
+    )
+    is_loaded = tab.is_visible("Leave")
+    expect is_loaded != (tab.count(css(".alert")) == 1)
+    if is_loaded {
+      tab.click("Leave")
+      tab.click("Resign")
+    }
+
+    expect tab.texts(css("article small"))[2] == "Won 3, lost 2, drawn 1"
+  }
+}
