@@ -21,7 +21,13 @@ pub type Move = start(Rival) | step(Step) | deal_next | leave
 pub type Career { pub readonly game: Game? = none, records: Map<Rival, Record> = Map() }
 pub Career is Json
 
-pub fn Career.new() -> Career { Career {} }
+// The same saved text, read without its match.
+pub type Records { records: Map<Rival, Record> = Map() }
+pub Records is Json
+
+pub fn Records.new() -> Records { Records {} }
+
+pub fn Career.new(earlier: Records) -> Career { Career { records: earlier.records } }
 
 pub fn Career.record(self, rival: Rival) -> Record { @records.get(rival) else Record {} }
 

@@ -3,7 +3,7 @@
 import storage
 import widgets/dialog
 import widgets/toasts
-import ./career { Career, Move, Record, is_move }
+import ./career { Career, Move, Record, Records, is_move }
 import ./draft { Draft }
 import ./game { Game }
 import ./orders { Order }
@@ -19,9 +19,13 @@ pub const storage_key = "one-card-short"
 // This is the usual setting, for which a page can't ask.
 const double_click_time = 500ms
 
-// If another tab takes a step, this tab's draft is for a moment that has passed.
-live saved = storage.slot(storage_key, Career(), on.outside_change: start_afresh())
+// The records are also read by themselves, so that they outlast a match that can't be read.
+live records = storage.slot(storage_key, Records())
 
+// If another tab takes a step, this tab's draft is for a moment that has passed.
+live saved = storage.slot(storage_key, Career(@records.value), on.outside_change: start_afresh())
+
+pub live is_save_unreadable = @saved.is_unreadable
 pub live current = @saved.value.game
 pub var plan = Draft {}
 pub var shows_summary = false

@@ -11,6 +11,11 @@ const nearly_royal = parse_cards("As Ks Qs Js")
 
 pub view Lobby() {
   <main class="lobby">
+    if session.is_save_unreadable {
+      <p class="alert warning" role="status">
+        "Your saved game couldn't be read in full, so any match in it has gone."
+      </p>
+    }
     <div class="hero">
       <hgroup>
         <h1>"One Card " <em>"Short"</em></h1>
