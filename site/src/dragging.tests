@@ -60,6 +60,17 @@ test "between wagers, only a hidden card can be dragged, and only into the gap" 
   expect drawn_rows(tab) == as_dealt
 }
 
+test "a card that's let go over the bar doesn't swap with one behind it" {
+  tab = open_at(hand_of())
+  tab.resize(390, 640)
+  tab.point_at("king of spades", 10.0, 10.0)
+  tab.pointer_down()
+  tab.point_at(css("footer"), 30.0, 50.0)
+  expect tab.count(css(".carried")) == 1
+  tab.pointer_up()
+  expect drawn_rows(tab) == as_dealt
+}
+
 test "each card is drawn over its own slot, on a desk and on a phone" {
   tab = open_at(hand_of())
   (width, height) = each((1280, 720), (860, 600), (768, 1024), (390, 800), (320, 640))

@@ -64,6 +64,14 @@ test "holding N locks in, and doesn't go on to play the hand" {
   expect prompt(tab)[0] == "Wager 1 of 4"
 }
 
+test "in a small window, Tab brings the bottom row's bets out from behind the bar" {
+  tab = open_at(checked_to(2, hand_of()))
+  tab.resize(390, 640)
+  tab.press_in("Bet 4 on the middle row", "tab")
+  expect tab.is_focused("Check on the bottom row")
+  expect not tab.bounding_box(css(":focus")).overlaps(tab.bounding_box(css("footer")))
+}
+
 test "nothing that's pressed at random breaks the page" {
   set_time_limit(120s)
   open_at(checked_to(each(1, 4), hand_of())).run_random_steps(80)
