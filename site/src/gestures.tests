@@ -1,19 +1,11 @@
 // A step can't be taken back, so one gesture never does more than its first press did.
 import test_tabs { BrowserTab, css, wait }
-import ./rules/hand { Hand, Phase }
-import ./rules/samples { checked_to, hand_of }
+import ./rules/hand { Phase }
+import ./rules/samples { hand_in }
 import ./session { storage_key }
 import ./table_helpers { open_at, prompt }
 
 with test_tabs
-
-fn hand_in(phase: Phase) -> Hand {
-  if phase == :arranging { return hand_of() }
-  var hand = checked_to(if phase == :showdown { 5 } else { 2 }, hand_of())
-  if phase == :answering { hand.bet([0; 3], [2; 3]) }
-  if phase == :sliding { hand.bet([0; 3], [0; 3]) }
-  hand
-}
 
 // What's saved, and what's chosen but not yet confirmed.
 fn state_of(tab: BrowserTab) -> (Text?, List<Text>, List<Text>) {

@@ -1,6 +1,6 @@
 // Deals for tests to share. "--" is the gap.
 import ./cards { parse_card }
-import ./hand { Hand }
+import ./hand { Hand, Phase }
 import ./layout { Layout, Slots }
 import ./pots { Chips, Pots }
 
@@ -36,5 +36,13 @@ pub fn checked_to(columns: Int, take hand: Hand) -> Hand {
     hand.slide(none, none)
   }
 
+  hand
+}
+
+pub fn hand_in(phase: Phase) -> Hand {
+  if phase == :arranging { return hand_of() }
+  var hand = checked_to(if phase == :showdown { 5 } else { 2 }, hand_of())
+  if phase == :answering { hand.bet([0; 3], [2; 3]) }
+  if phase == :sliding { hand.bet([0; 3], [0; 3]) }
   hand
 }
