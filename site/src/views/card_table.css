@@ -79,5 +79,8 @@
     font: 700 0.85em var(--font-sans);
   }
 
+  /* The bar can lie over the table, so a control that gets the focus is scrolled clear of it. */
+  .lane :global(button) { scroll-margin-bottom: 11rem }
+
   .middle { gap: 6px; padding: 0 0 var(--inset) 8px }
 }

@@ -35,13 +35,19 @@ fn put_down() {
   if slot_under(@drag.pointer) is some(to) and to != card.from { session.drop_card(card.from, to) }
 }
 
+// In a small window, some slots are behind the bar.
 fn slot_under(point: Point) -> Slot? {
+  if is_over("#dock", point) { return none }
   for slot in 0..15 {
-    box = page.rect("#slot-{slot}") else continue
-    if 0.0 <= point.x - box.x <= box.width and 0.0 <= point.y - box.y <= box.height { return slot }
+    if is_over("#slot-{slot}", point) { return slot }
   }
 
   none
+}
+
+fn is_over(selector: Str, point: Point) -> Bool {
+  box = page.rect(selector) else return false
+  0.0 <= point.x - box.x <= box.width and 0.0 <= point.y - box.y <= box.height
 }
 
 pub fn cancel() {

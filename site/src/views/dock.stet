@@ -7,7 +7,7 @@ import ../wording { prompt_for }
 pub view Dock(game: Game) {
   prompt = prompt_for(game, session.plan)
 
-  <footer>
+  <footer id="dock">
     <div class="prompt" role="status">
       <h2>{prompt.title}</h2>
       <p>{prompt.detail}</p>
