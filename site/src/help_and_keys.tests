@@ -1,4 +1,6 @@
 import test_tabs { css, open_tab, wait }
+import ./rules/cards { parse_cards }
+import ./rules/ranking { strength_of }
 import ./rules/samples { checked_to, hand_of }
 import ./table_helpers { drawn_rows, open_at, prompt, your_holdings }
 
@@ -12,6 +14,19 @@ test "the ranking is published best first, with a gap wherever four cards will d
     "Two pair", "Four-flush", "Four-straight", "Pair", "High card",
   ]
   expect tab.count(css(".ranking .gap")) == 7 and tab.count(css(".ranking .face")) == 48
+}
+
+test "the ranking says how a full house and a low ace are compared" {
+  tab = open_tab("/")
+  tab.click("Ranking")
+  expect beats("3s 3h 3c 2d 2s", "2s 2h 2c Ad As")
+  expect tab.has_text(css("dialog"), "In a full house, the three are compared before the pair.")
+  expect beats("2s 3h 4c 5d", "As 2h 3c 4d")
+  expect tab.has_text(css("dialog"), "An ace can end a run, or count as 1 to begin one.")
+}
+
+fn beats(a: Str, b: Str) -> Bool {
+  strength_of(parse_cards(a)).score() > strength_of(parse_cards(b)).score()
 }
 
 test "reading the rules keeps your bets, and keys don't play the game behind them" {
