@@ -62,6 +62,9 @@ fn by_ranks(ranks: [Tiebreak]) -> Strength {
   require ranks.size <= 5
   claim never panics
   claim if is_row(ranks) { is_best_by_ranks(result, ranks) }
+  claim if is_row(ranks) and result.category is :four_straight | :straight {
+    adds_up_to(result.ranks, ranks)
+  }
 
   sets = by_sets(ranks)
   if not sets.is_below(:two_pair) { return sets }
@@ -120,6 +123,8 @@ fn as_run(ranks: [Tiebreak], length: Int) -> List<Tiebreak>? {
   claim if result is some(run) and is_row(ranks) {
     run.size == ranks.size and every rank in run { rank > 0 }
   }
+
+  claim if result is some(run) and is_row(ranks) { adds_up_to(run, ranks) }
 
   var found = 0
   for low in reverse 1..ace + 1 {

@@ -22,6 +22,29 @@ pub proof fn row_gets_its_best_line(cards: [Card], category: Category) {
   prove is_best_by_ranks(by_ranks(ranks), ranks)
 }
 
+// The ranks that break a tie are the row's own, in the published order, and then 0 for a gap.
+pub proof fn ties_are_broken_as_published(cards: [Card]) {
+  require could_be_dealt(cards)
+
+  spec strength = strength_of(cards)
+  claim lists_each_rank(strength, ranks_of(cards))
+  claim is_in_published_order(strength, cards)
+
+  ranks = ranks_of(cards)
+  ranks_are_a_row(cards)
+  plain = by_ranks(ranks)
+  plain_ties_are_in_order(cards, ranks, plain)
+  if long_suit(cards) is some(suit) and Int(plain.category) < Int(strength.category) {
+    if plain.category == :straight {
+      prove strength.ranks == plain.ranks and strength.category == :straight_flush
+    } else {
+      suited_ties_are_in_order(cards, suit, strength)
+    }
+  } else {
+    prove strength == plain
+  }
+}
+
 // Whatever card fills a row's gap, the row gets stronger.
 pub proof fn gap_is_below_any_card(four: [Card], five: [Card], fifth: Card) {
   require four.size == 4 and five == four + [fifth] and could_be_dealt(five)
@@ -61,6 +84,31 @@ pub proof fn order_is_ignored(a: [Card], b: [Card]) {
 spec fn has_higher_ranks(a: Strength, b: Strength) -> Bool {
   (x, y) = (a.ranks, b.ranks)
   (x[0], x[1], x[2], x[3], x[4]) > (y[0], y[1], y[2], y[3], y[4])
+}
+
+spec fn lists_each_rank(strength: Strength, ranks: [Tiebreak]) -> Bool {
+  (ranks.size == 5 or strength.ranks[4] == 0) and every rank in 2..=ace {
+    strength.ranks.count(listed => ace_high(listed) == rank) == ranks.count(held => held == rank)
+  }
+}
+
+// The cards that make the hand come first, and then the rest. Only in a run is an ace ever 1.
+spec fn is_in_published_order(strength: Strength, cards: [Card]) -> Bool {
+  (listed, ranks) = (strength.ranks, ranks_of(cards))
+  match strength.category {
+    :straight | :straight_flush => every i in 1..5 { listed[i] == listed[0] - i }
+    :four_straight => listed[4] != 1 and every i in 1..4 { listed[i] == listed[0] - i }
+    :flush => every i in 0..5 { listed[i] == ranks[i] }
+    :four_flush => any suit: Suit {
+      suited = ranks_of(cards.filter(card => card.suit == suit))
+      suited.size == 4 and listed[4] != 1 and every i in 0..4 { listed[i] == suited[i] }
+    }
+    // A larger set comes before a smaller one, and otherwise the higher rank does.
+    else => not listed.has(1) and every i in 1..ranks.size {
+      (earlier, later) = (listed[i - 1], listed[i])
+      (ranks.count(held => held == earlier), earlier) >= (ranks.count(held => held == later), later)
+    }
+  }
 }
 
 // One deck can't make five of a kind.

@@ -150,6 +150,7 @@ proof fn one_rank_is_spare(ranks: [Tiebreak], run: [Tiebreak], spare: Int) {
   require every i, rank in run { rank == run[0] - i }
   require spare == ranks.sum(rank => Int(rank)) - run.sum(ace_high)
   claim 0 <= spare <= ace and (run.size == 4 or spare == 0)
+  claim if is_row(ranks) { spare != 1 and total_of(ranks) == total_of(run) + spare }
 
   prove ranks.sum(rank => Int(rank))
     == rank_at(ranks, 0)
@@ -158,6 +159,113 @@ proof fn one_rank_is_spare(ranks: [Tiebreak], run: [Tiebreak], spare: Int) {
       + rank_at(ranks, 3)
       + rank_at(ranks, 4)
   prove run.sum(ace_high) == run[0] + run[1] + run[2] + ace_high(run[3]) + ace_high(rank_at(run, 4))
+}
+
+spec fn total_of(ranks: [Tiebreak]) -> Int {
+  ace_high(rank_at(ranks, 0))
+    + ace_high(rank_at(ranks, 1))
+    + ace_high(rank_at(ranks, 2))
+    + ace_high(rank_at(ranks, 3))
+    + ace_high(rank_at(ranks, 4))
+}
+
+// Given its run, this is enough to say which rank a row has left over.
+spec fn adds_up_to(listed: [Tiebreak], ranks: [Tiebreak]) -> Bool {
+  total_of(listed) == total_of(ranks) and (rank_at(listed, 4) != 1 or rank_at(listed, 3) == 2)
+}
+
+// `lists_each_rank`, written out for five ranks.
+spec fn tallies_agree(listed: [Tiebreak], ranks: [Tiebreak]) -> Bool {
+  every rank in 2..=ace {
+    tally(listed, rank) + (if rank == ace { tally(listed, 1) } else { 0 }) == tally(ranks, rank)
+  }
+}
+
+proof fn tallies_are_counts(strength: Strength, ranks: [Tiebreak]) {
+  require 4 <= ranks.size <= 5 and tallies_agree(strength.ranks, ranks)
+  require ranks.size == 5 or strength.ranks[4] == 0
+  claim lists_each_rank(strength, ranks)
+
+  copies_are_tallied(ranks)
+  prove every rank in 2..=ace { ranks.count(held => held == rank) == tally(ranks, rank) }
+  prove every rank in 2..=ace {
+    strength.ranks.count(listed => ace_high(listed) == rank)
+      == tally(strength.ranks, rank) + (if rank == ace { tally(strength.ranks, 1) } else { 0 })
+  }
+}
+
+proof fn run_lists_each_rank(listed: [Tiebreak; 5], ranks: [Tiebreak]) {
+  require is_row(ranks) and listed[0] >= 4 and is_run(ranks, listed[0], 4)
+  require total_of(listed) == total_of(ranks) and every i in 0..4 { listed[i] == listed[0] - i }
+  claim tallies_agree(listed, ranks)
+
+  prove every i in 0..4 { tally(ranks, ace_high(listed[i])) >= 1 }
+}
+
+proof fn sets_list_each_rank(ranks: [Tiebreak]) {
+  require is_row(ranks)
+  claim tallies_agree(sets_in(ranks).ranks, ranks)
+}
+
+proof fn plain_ties_are_in_order(cards: [Card], ranks: [Tiebreak], plain: Strength) {
+  require cards.size <= 5 and ranks == ranks_of(cards) and is_row(ranks)
+  require is_best_by_ranks(plain, ranks)
+  require if plain.category is :four_straight | :straight { adds_up_to(plain.ranks, ranks) }
+  claim lists_each_rank(plain, ranks)
+  claim is_in_published_order(plain, cards)
+
+  if plain.category is :four_straight | :straight {
+    run_lists_each_rank(plain.ranks, ranks)
+  } else {
+    prove plain == sets_in(ranks)
+    sets_list_each_rank(ranks)
+    copies_are_tallied(ranks)
+    prove every rank in 1..=ace { ranks.count(held => held == rank) == tally(ranks, rank) }
+    prove not plain.ranks.has(1)
+    prove every i in 1..ranks.size {
+      (earlier, later) = (plain.ranks[i - 1], plain.ranks[i])
+      later >= 2
+        and earlier >= 2
+        and (tally(ranks, earlier), earlier) >= (tally(ranks, later), later)
+    }
+  }
+
+  tallies_are_counts(plain, ranks)
+}
+
+proof fn ranks_are_counted(cards: [Card], rank: Int) {
+  require cards.size <= 5
+  claim tally(ranks_of(cards), rank) == cards.count(card => card.rank == rank) or rank == 0
+
+  prove ranks_of(cards).count(held => held == rank)
+    == cards.map(card => Tiebreak(card.rank)).count(held => held == rank)
+}
+
+proof fn suited_ties_are_in_order(cards: [Card], suit: Suit, strength: Strength) {
+  require 4 <= cards.size <= 5 and suit_size(cards, suit) >= 4
+  require strength.category == if suit_size(cards, suit) == 5 { :flush } else { :four_flush }
+  require every i in 0..5 { strength.ranks[i] == rank_at(suit_first(cards, suit), i) }
+  claim lists_each_rank(strength, ranks_of(cards))
+  claim is_in_published_order(strength, cards)
+
+  (suited, others) =
+    (cards.filter(card => card.suit == suit), cards.filter(card => card.suit != suit))
+  prove suited.size == suit_size(cards, suit) and suited.size + others.size == cards.size
+  prove if suited.size == 5 { suited == cards }
+  prove every rank in 1..=ace { tally(strength.ranks, rank) == tally(ranks_of(cards), rank) } by {
+    ranks_are_counted(cards, rank)
+    ranks_are_counted(suited, rank)
+    ranks_are_counted(others, rank)
+    prove cards.count(card => card.rank == rank)
+      == suited.count(card => card.rank == rank) + others.count(card => card.rank == rank)
+    prove tally(strength.ranks, rank)
+      == tally(ranks_of(suited), rank) + tally(ranks_of(others), rank)
+  }
+
+  ranks_are_counted(cards, 1)
+  prove tally(strength.ranks, 1) == 0
+  tallies_are_counts(strength, ranks_of(cards))
+  prove every i in 0..suited.size { strength.ranks[i] == ranks_of(suited)[i] }
 }
 
 spec fn is_stronger(a: Strength, b: Strength) -> Bool {
