@@ -65,7 +65,8 @@ view Rules() {
   </p>
   <p>
     "Whoever bet less on a row must call the difference, or fold that row and give up its pot. The "
-    "part of a bet that isn't called goes back, and the other rows play on."
+    "part of a bet that isn't called goes back, and the other rows play on. If all three are "
+    "folded, the hand ends and every card is shown."
   </p>
   <h3>"Slide"</h3>
   <p>
@@ -95,7 +96,8 @@ view Ranking() {
   </ol>
   <p>
     "Within a line, the cards that make the hand are compared first, and then the rest, highest "
-    "first. A gap is lower than any card. An ace can begin or end a run, and suits never break a tie."
+    "first. In a full house, the three are compared before the pair. An ace can end a run, or count "
+    "as 1 to begin one. A gap is lower than any card, and suits never break a tie."
   </p>
 }
 
