@@ -14,8 +14,10 @@ import ./views/top_bar { TopBar }
 claim never uses Storage.set except [session.save, sound.toggle]
 claim never uses Career.make except [session.make_if_current]
 
-// Each handler draws a new seed for its move, so no bluff shares a seed with a shuffle.
-claim before Career.make(seed: used) { Random.below(1 << 52) returned used }
+// Each handler draws new seeds for its move. Their ranges differ, so they can't be one draw.
+claim before Career.make(seeds: used) {
+  Random.below(1 << 52) returned used.shuffle and Random.below(1 << 32) returned used.whim
+}
 
 view Page() {
   <div class="app dark" on.keydown={commands.press(event)}>

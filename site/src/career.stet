@@ -1,6 +1,7 @@
 // All that's saved in the browser: the match on the table, and how the earlier ones ended.
 import json { Json }
 import random
+import ./dealing { Seeds, is_dealt }
 import ./game { Game, is_new_match, is_next_hand, is_step }
 import ./rival/tactics
 import ./rival/characters { Rival }
@@ -31,8 +32,7 @@ pub fn Career.new(earlier: Records) -> Career { Career { records: earlier.record
 
 pub fn Career.record(self, rival: Rival) -> Record { @records.get(rival) else Record {} }
 
-// `seed` is for the shuffle if the move deals, and otherwise for the rival's bluffs.
-pub fn Career.make(edit self, move: Move, seed: Int) {
+pub fn Career.make(edit self, move: Move, seeds: Seeds) {
   claim succeeds == is_allowed(move, old @game)
   claim if succeeds { is_move(move, self, old self) } else { identical(self, old self) }
 
@@ -42,26 +42,32 @@ pub fn Career.make(edit self, move: Move, seed: Int) {
       == (old self).matches_begun(rival) + if succeeds and move == :start(rival) { 1 } else { 0 }
   }
 
-  // The seed is the only one that's used, and never for both a shuffle and a bluff.
-  claim before random.new(used) { used == seed }
-  claim random.new.calls.size <= 1
-  claim game.deal never called or tactics.choose_bets never called
+  // A new hand is just what the seeds deal, and the rival bets once, on the whim that it's given.
+  claim if succeeds and move is :start(_) | :deal_next {
+    @game is some(game) and is_dealt(game.hand, seeds)
+  }
+
+  claim before tactics.choose_bets(whim: used) { used == seeds.whim }
+  claim tactics.choose_bets.calls.size <= 1
+  claim before random.new(used) {
+    used == seeds.whim or (used == seeds.shuffle and move is :start(_) | :deal_next)
+  }
 
   match move {
     :start(rival) => {
       if @is_in_match() { fail Refusal.out_of_turn }
-      @game = Game(rival, seed)
+      @game = Game(rival, seeds)
     }
     :step(step) => {
       edit game = @game else fail Refusal.out_of_turn
-      game.play(step, seed)
+      game.play(step, seeds.whim)
 
       // A match is counted by the step that ends it, so it can't be dodged or counted twice.
       if game.is_over() { @count(game.rival, game.leader()) }
     }
     :deal_next => {
       edit game = @game else fail Refusal.out_of_turn
-      game.deal_next(seed)
+      game.deal_next(seeds)
     }
     // Leaving a match before its end loses it.
     :leave => if @game.take() is some(game) and not game.is_over() { @count(game.rival, :rival) }

@@ -1,17 +1,13 @@
 // A match against one rival. This is where your steps meet the rival's.
 import json { Json }
-import random
+import ./dealing { Seeds, deal, is_dealt }
 import ./rival/characters { Rival }
-import ./rival/splitting { disguised_slots }
 import ./rival/tactics { choose_bets, choose_calls, choose_slide }
-import ./rules/cards { deck }
 import ./rules/hand {
   Calls, Hand, Refusal, continues, differ_only_in_your_secrets, rival_sees_no_secrets,
 }
-import ./rules/layout { Layout, Slot, Slots, in_reading_order }
-import ./rules/pots {
-  Bets, Chips, Pots, Side, all_chips, can_both_ante, starting_chips, took_answer,
-}
+import ./rules/layout { Slot }
+import ./rules/pots { Bets, Side, all_chips, can_both_ante, starting_chips, took_answer }
 import ./rules/showdown { Outcome, total_gain }
 import ./rules/steps { Step, is_legal, moves_cards, moves_chips }
 
@@ -39,25 +35,10 @@ pub spec fn is_new_match(game: Game, rival: Rival) -> Bool {
     and game.hand.pots.holds_only_antes()
 }
 
-pub fn Game.new(rival: Rival, seed: Int) -> Game {
-  claim is_new_match(result, rival)
+pub fn Game.new(rival: Rival, seeds: Seeds) -> Game {
+  claim is_new_match(result, rival) and is_dealt(result.hand, seeds)
 
-  Game { rival, hand: deal(starting_chips, seed) }
-}
-
-fn deal(your_chips: Chips, seed: Int) -> Hand {
-  claim result.pots.your_start == your_chips
-
-  // The rival lays out its rows from fourteen cards, and so is shown none of yours.
-  claim any disguised_slots(held, _) returned slots {
-    held.size == 14 and result.layout(:rival).slots == slots
-  }
-
-  var rng = random.new(seed)
-  cards = rng.sample(deck, 28)
-  yours = Layout.of(in_reading_order(cards[..14])) else panic("a card was dealt twice")
-  rivals = Layout.of(disguised_slots(cards[14..], edit rng)) else panic("a card was dealt twice")
-  Hand(yours, rivals, Pots(your_chips))
+  Game { rival, hand: deal(starting_chips, seeds) }
 }
 
 pub spec fn is_step(step: Step, later: Game, earlier: Game) -> Bool {
@@ -162,12 +143,13 @@ pub spec fn is_next_hand(later: Game, earlier: Game) -> Bool {
     and later.earlier_hands == earlier.results()
 }
 
-pub fn Game.deal_next(edit self, seed: Int) {
+pub fn Game.deal_next(edit self, seeds: Seeds) {
   claim succeeds == (old @hand.phase == :showdown and not old @is_over())
   claim if succeeds { is_next_hand(self, old self) } else { self == old self }
+  claim if succeeds { is_dealt(@hand, seeds) }
 
   outcomes = @hand.outcomes() else fail Refusal.out_of_turn
   if @is_over() { fail Refusal.out_of_turn }
-  @hand = deal(@stack(:you), seed)
+  @hand = deal(@stack(:you), seeds)
   @earlier_hands.push(outcomes)
 }

@@ -1,5 +1,12 @@
+import random
 import ./rival/splitting { tidy_slots }
 import ./rules/samples { checked_to, hand_of }
+
+const some_seeds = Seeds { shuffle: 1, whim: 2 }
+
+fn seeds_from(edit rng: random.Rng) -> Seeds {
+  Seeds { shuffle: rng.below(1 << 50), whim: rng.below(1 << 32) }
+}
 
 // This player splits its cards well, and then bets and calls at random.
 fn careless_step(game: Game, edit rng: random.Rng) -> Step {
@@ -20,12 +27,12 @@ fn careless_step(game: Game, edit rng: random.Rng) -> Step {
 
 fn play_match(rival: Rival, seed: Int) -> Game {
   var rng = random.new(seed)
-  var game = Game(rival, rng.below(1 << 50))
+  var game = Game(rival, seeds_from(edit rng))
   loop {
     game.play(:arrange(tidy_slots(game.hand.sight(:you).own.cards())), 0)
     while game.hand.phase != :showdown { game.play(careless_step(game, edit rng), rng.below(1000)) }
     if game.is_over() { return game }
-    game.deal_next(rng.below(1 << 50))
+    game.deal_next(seeds_from(edit rng))
   }
 }
 
@@ -36,7 +43,7 @@ test "matches run to their end, and each rival takes chips from a careless playe
   for seed in 0..8 {
     var game = play_match(rival, seed)
     expect game.results().size == 5 or not (10 <= game.stack(:you) <= 190)
-    expect game.deal_next(0) fails Refusal.out_of_turn
+    expect game.deal_next(some_seeds) fails Refusal.out_of_turn
     your_total += game.stack(:you)
   }
 
@@ -44,8 +51,8 @@ test "matches run to their end, and each rival takes chips from a careless playe
 }
 
 test "a hand can't be abandoned for a new deal" {
-  var game = Game(:dex, 1)
-  expect game.deal_next(2) fails Refusal.out_of_turn
+  var game = Game(:dex, some_seeds)
+  expect game.deal_next(some_seeds) fails Refusal.out_of_turn
 }
 
 test "the rival bets the same against hidden cards, but not against exposed ones" {
@@ -59,7 +66,7 @@ test "the rival bets the same against hidden cards, but not against exposed ones
   expect pots_after_bets(weak, 4, 0).rows[0].rival_bet == 8
 }
 
-fn pots_after_bets(hand: Hand, columns: Int, whim: Int) -> Pots {
+fn pots_after_bets(hand: Hand, columns: Int, whim: Int) -> pots.Pots {
   var game = Game { rival: :prudence, hand: checked_to(columns, hand) }
   game.play(:bet([4; 3]), whim)
   game.hand.pots

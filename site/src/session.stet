@@ -4,6 +4,7 @@ import storage
 import widgets/dialog
 import widgets/toasts
 import ./career { Career, Move, Record, Records, is_move }
+import ./dealing { Seeds }
 import ./draft { Draft }
 import ./game { Game }
 import ./orders { Order }
@@ -166,16 +167,16 @@ fn make(move: Move, take seen: Game?) -> Bool {
 fn save(move: Move, seen: Game?) -> Bool {
   claim make_if_current called
 
-  seed = Random.below(1 << 52)
-  @saved.change(career => make_if_current(edit career, move, seen, seed))
+  seeds = Seeds { shuffle: Random.below(1 << 52), whim: Random.below(1 << 32) }
+  @saved.change(career => make_if_current(edit career, move, seen, seeds))
 }
 
-fn make_if_current(edit career: Career, move: Move, seen: Game?, seed: Int) -> Bool {
+fn make_if_current(edit career: Career, move: Move, seen: Game?, seeds: Seeds) -> Bool {
   claim result == (old career.game == seen)
   claim if result { is_move(move, career, old career) } else { identical(career, old career) }
 
   if career.game != seen { return false }
-  career.make(move, seed) catch _ { panic("the page offered a move that the rules refuse") }
+  career.make(move, seeds) catch _ { panic("the page offered a move that the rules refuse") }
   true
 }
 

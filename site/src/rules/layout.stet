@@ -20,6 +20,8 @@ pub type Slots = [Card?; 15]
 
 // Fills the slots from the top left, which leaves the gap at the bottom right.
 pub fn in_reading_order(cards: [Card]) -> Slots {
+  claim every slot, card in cards { result[slot] == card }
+
   var slots: Slots = [none; 15]
   for slot, card in cards { slots[slot] = card }
   slots
