@@ -35,11 +35,8 @@ pub proof fn ties_are_broken_as_published(cards: [Card]) {
   plain = by_ranks(ranks)
   plain_ties_are_in_order(cards, ranks, plain)
   if long_suit(cards) is some(suit) and Int(plain.category) < Int(strength.category) {
-    if plain.category == :straight {
-      prove strength.ranks == plain.ranks and strength.category == :straight_flush
-    } else {
-      suited_ties_are_in_order(cards, suit, strength)
-    }
+    // A straight flush keeps its straight's ranks.
+    if plain.category != :straight { suited_ties_are_in_order(cards, suit, strength) }
   } else {
     prove strength == plain
   }

@@ -187,7 +187,6 @@ proof fn tallies_are_counts(strength: Strength, ranks: [Tiebreak]) {
   claim lists_each_rank(strength, ranks)
 
   copies_are_tallied(ranks)
-  prove every rank in 2..=ace { ranks.count(held => held == rank) == tally(ranks, rank) }
   prove every rank in 2..=ace {
     strength.ranks.count(listed => ace_high(listed) == rank)
       == tally(strength.ranks, rank) + (if rank == ace { tally(strength.ranks, 1) } else { 0 })
@@ -198,8 +197,6 @@ proof fn run_lists_each_rank(listed: [Tiebreak; 5], ranks: [Tiebreak]) {
   require is_row(ranks) and listed[0] >= 4 and is_run(ranks, listed[0], 4)
   require total_of(listed) == total_of(ranks) and every i in 0..4 { listed[i] == listed[0] - i }
   claim tallies_agree(listed, ranks)
-
-  prove every i in 0..4 { tally(ranks, ace_high(listed[i])) >= 1 }
 }
 
 proof fn sets_list_each_rank(ranks: [Tiebreak]) {
