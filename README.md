@@ -15,15 +15,25 @@ It's written in Stet, whose pages are experimental, and has been tried only in C
     stet test           # some of the tests need Chromium
     stet prove
 
+## Questions for the owner
+
+- **Should there be a fifth wager?** SPEC.md says "a wager after each reveal", and slides "between wagers". There are four, and the last slide follows the last of them. A fifth would be made with every card face up.
+- **Does it matter that a player can cheat?** The saved match has the rival's cards in it, for anyone who reads or edits the browser's storage. Only a server could keep them secret.
+- **Should a save outlast a crash?** A browser that's killed can lose a minute of moves, and one whose storage is full keeps none, though the page says so. The match then goes back to its last save, perhaps with cards that you've seen. Stet's `:unsent` storage would cover the crash, but the existing saves would have to move there.
+- **Should two tabs be able to play at once?** Storage has no lock, so if they move within a few milliseconds, one move may replace the other. The alternative is to let only one tab play.
+- **Should a sort or Suggest have an undo?** Each replaces your split at once. A bet or slide that you haven't confirmed isn't kept over a reload either.
+
 ## What was decided
 
 SPEC.md leaves these open, or can be read another way.
 
-- There are four wagers. The fifth column leaves nothing hidden to wager on, so turning it is the showdown. The last slide comes just before it.
+- Turning the fifth column is the showdown. On each row, a wager offers a check, half the limit or all of it.
 - The ranking is poker's, with a four-straight and then a four-flush between a pair and two pair, as in Sökö. A gap is lower than any card.
 - A hidden gap looks like a hidden card. A card that slides into an exposed gap lands face up, and stays there.
 - A fold gives up one row, whose hidden cards can still be borrowed. If all three are folded, the hand ends.
-- Tabs share one match. If it has moved on in another tab since you chose a move, or since you were asked whether to resign, your move is dropped and the page says so.
+- Tabs share one match. A move in one clears what you'd chosen in the others. If you confirm a move or a resignation for a match that has since moved on, it's dropped and the page says so.
+- A held key counts once, and the main button ignores a second press for half a second.
+- If the saved match can't be read, the page says so and keeps your record. That match isn't counted.
 
 ## The rules that it keeps
 
@@ -31,8 +41,9 @@ SPEC.md leaves these open, or can be read another way.
 
 Each of these says where its proof stops. None covers a call that panics, or what the page draws.
 
-**The cards** (rules/layout.stet, rules/steps.stet, `Game.play`)
+**The cards** (dealing.stet, rules/layout.stet, rules/steps.stet, `Game.play`)
 
+- Each hand is one draw of 28 cards from the whole deck. You get the first fourteen and the rival the rest, whatever they are. That the draw is even is only tested.
 - Each player always has fourteen different cards and exactly one gap, and no card is held by both. The deal checks that as it runs, and it's proved from there on.
 - An exposed card never moves, and is never hidden again. No step changes which cards a player holds.
 - Arranging puts your cards in the order that you asked for. After the lock-in, only a slide moves a card. Each side then moves one hidden card at most, into its gap, and yours is the one that you chose.
@@ -44,7 +55,7 @@ Each of these says where its proof stops. None covers a call that panics, or wha
 - A row is put on the best published line that its cards make, and a higher line always wins. The claim's meaning for each line is written apart from the words that the page shows.
 - A gap is below any card: whatever card fills it, the row gets stronger.
 - The order of a row's cards doesn't matter.
-- Within a line, the first tie-breaking rank that differs decides. That the right ranks are listed for that, and so that suits never break a tie, is only tested.
+- Within a line, the first tie-breaking rank that differs decides. Those ranks are the row's own. The cards that make the hand come first, a larger set before a smaller, and an ace is 1 only at the start of a run. So suits never break a tie. No claim reads the page's words for this.
 
 **The chips** (rules/pots.stet, rules/hand.stet, game.stet)
 
@@ -54,16 +65,16 @@ Each of these says where its proof stops. None covers a call that panics, or wha
 - At the showdown, each pot is paid to the side that didn't fold it, or else to the better row. A tie halves it.
 - The next hand starts with the chips that the last one left. A match ends after five hands, or when a side can't ante, and the larger stack wins it.
 
-**The rival** (fair_play.stet, rival/banter.stet)
+**The rival** (fair_play.stet, dealing.stet, rival/banter.stet)
 
 - It bets using only its own cards and those exposed, besides the chips on the table. For a given seed, a step plays the same bets and slide for it whatever you have face down, and whatever you bet or slide in that step. Its calls may depend on your bets, but not on your hidden cards.
-- Its bluffs are seeded apart from the shuffle. The handler that makes a move draws its seed at random, and a move never both deals and bets. That the browser's random numbers are independent is assumed.
-- It's handed just fourteen cards to split. That they're the ones that it lays out is only tested, and the order of its rows and columns does come from the shuffle's generator.
+- It lays out the cards that it was dealt, in a way that depends only on them and its seed.
+- That seed, for a layout or a bluff, is drawn for each move, and apart from the shuffle's. That the browser's random numbers are independent is assumed.
 - The occasion for its remark and its expression depends on neither side's hidden cards, so it's never a tell.
 
 **What's saved** (app.stet, career.stet, session.stet)
 
-- A move starts a match when none is unfinished, takes one legal step, deals the next hand after a showdown, or leaves. It's dropped if the saved match isn't the one that you were looking at.
+- A move starts a match when none is unfinished, takes one legal step, deals the next hand after a showdown, or leaves. It's dropped if the saved match isn't the one that its handler names. That this is the one that you were looking at, and that the move is the one that you chose, is only tested.
 - Each match is counted once, against its own rival, by the move that ends it. Leaving early is a loss.
 - No handler saves anything except through `session.save` and the mute button's `sound.toggle`. That those few lines save one move, or the muting, and nothing else, is only tested. Claims about a page are experimental in Stet.
 
@@ -78,9 +89,9 @@ Each of these says where its proof stops. None covers a call that panics, or wha
 - The page lists the table that the code ranks by. The tie-breaks agree with a slow model for every choice of ranks, suited or not, and the categories of all hands of either size have the known counts.
 - Until the showdown, the page's text, the rival's slots and its expression are the same whatever it has face down.
 - The rivals play sensibly, and beat a player who bets at random.
-- What the page shows and does: its cards and figures, dragging, the keys, saving, and a second tab, even one that's behind.
+- What the page shows and does: its cards and figures, dragging, the keys, small windows, saving, a damaged save, and a second tab, even one that's behind.
 
-How the sounds sound isn't tested. The saved match has the rival's cards in it, so someone who reads or edits the browser's storage can cheat. That storage has no lock, so if two tabs move within a few milliseconds, one move may replace the other.
+How the sounds sound isn't tested.
 
 ## The code
 
@@ -88,7 +99,7 @@ How the sounds sound isn't tested. The saved match has the rival's cards in it, 
 |-|-|
 | rules/ | The cards, the ranking, a layout, the pots, a hand, its steps, and what each side may see of it |
 | rival/ | How a rival splits its cards, reads yours, bets, slides and talks |
-| game.stet, career.stet | A match, your record of them, and the moves that change either |
+| dealing.stet, game.stet, career.stet | The deal, a match, your record of matches, and the moves that change them |
 | fair_play.stet | The proofs that the rival doesn't cheat |
 | draft.stet, orders.stet, wording.stet | Choices that aren't confirmed yet, the sorts, and what the table says |
 | session.stet, sound.stet | The page's state, and its sounds |
