@@ -6,6 +6,7 @@ A poker game for the browser, in which fourteen cards must cover three five-card
 2. **Wager** on each row as the columns are exposed. You both bet at once, and the lower bet must call or fold that row.
 3. **Slide** one hidden card into your gap after each wager, if you like. That leaves the gap where the card was.
 4. **Show down.** When the fifth column turns, the better hand in each row takes its pot.
+5. **Look back** at any finished hand of the match, with every card face up, to see the bluffs, the secret slides and what would have done better.
 
 The page has the full rules, the ranking and the keys. Your match and your record are saved in the browser.
 
@@ -15,25 +16,36 @@ It's written in Stet, whose pages are experimental, and has been tried only in C
     stet test           # some of the tests need Chromium
     stet prove
 
-## Questions for the owner
-
-- **Should there be a fifth wager?** SPEC.md says "a wager after each reveal", and slides "between wagers". There are four, and the last slide follows the last of them. A fifth would be made with every card face up.
-- **Does it matter that a player can cheat?** The saved match has the rival's cards in it, for anyone who reads or edits the browser's storage. Only a server could keep them secret.
-- **Should a save outlast a crash?** A browser that's killed can lose a minute of moves, and one whose storage is full keeps none, though the page says so. The match then goes back to its last save, perhaps with cards that you've seen. Stet's `:unsent` storage would cover the crash, but the existing saves would have to move there.
-- **Should two tabs be able to play at once?** Storage has no lock, so if they move within a few milliseconds, one move may replace the other. The alternative is to let only one tab play.
-- **Should a sort or Suggest have an undo?** Each replaces your split at once. A bet or slide that you haven't confirmed isn't kept over a reload either.
-
 ## What was decided
 
 SPEC.md leaves these open, or can be read another way.
 
-- Turning the fifth column is the showdown. On each row, a wager offers a check, half the limit or all of it.
+- There are four wagers, and the last slide follows the last of them. Turning the fifth column is the showdown. On each row, a wager offers a check, half the limit or all of it.
 - The ranking is poker's, with a four-straight and then a four-flush between a pair and two pair, as in Sökö. A gap is lower than any card.
 - A hidden gap looks like a hidden card. A card that slides into an exposed gap lands face up, and stays there.
 - A fold gives up one row, whose hidden cards can still be borrowed. If all three are folded, the hand ends.
 - Tabs share one match. A move in one clears what you'd chosen in the others. If you confirm a move or a resignation for a match that has since moved on, it's dropped and the page says so.
 - A held key counts once, and the main button ignores a second press for half a second.
 - If the saved match can't be read, the page says so and keeps your record. That match isn't counted.
+- A sort or Suggest replaces your split at once, with no undo. A bet or slide that you haven't confirmed isn't kept over a reload.
+- A rival's slide into an exposed gap gets one notice, in the bar, until your next step. It names the row that was filled, and never the one that lent the card.
+- Your exposed cards are blue and have an eye. Only a row that lost at the showdown is greyed.
+
+The owner has accepted these limits.
+
+- The saved match has the rival's cards in it, for anyone who reads or edits the browser's storage.
+- A browser that's killed can lose a minute of moves, and one whose storage is full keeps none, though the page says so. The match then goes back to its last save.
+- If two tabs move within a few milliseconds, one move may replace the other.
+
+### Looking back
+
+- A finished hand opens from its showdown, its figure in the hand counter, or its line in the summary, until the match is left or replaced. A hand that was locked in before look backs existed says that it has none.
+- Its moments are the lock-in, each wager, each slide and the result. The lock-in and a slide are shown with their column turned. The pots are paid only at the result, where no card is marked as hidden.
+- The arrow keys step, and stop at either end. Escape goes back with your choices intact, and no other shortcut works meanwhile. A move in another tab leaves it open, unless that leaves or replaces the match.
+- Who is ahead goes by the cards as they then lay, even on a folded row. A bet above zero on the weaker row is "from behind", and a fold of the stronger "folded the better hand". A call has no mark, and nor has a tied row.
+- A slide is "secret" if its gap was hidden, even if that column turned next.
+- Your best slide nets most on the open rows, just after the rival's slide, for the pots as they stood. Among equals it's what you did, then staying, then the highest row's card, then the leftmost.
+- Your best split nets most against the rival's final rows, for the antes alone and ignoring folds. It's shown only if it beats your own final rows.
 
 ## The rules that it keeps
 
