@@ -99,6 +99,11 @@ test "a tie is shown as a split pot" {
   expect rival_holdings(tab) == ["Flush, seven high", "Four-flush, ace high", "Pair of queens"]
 }
 
+test "losing every row is taking no rows" {
+  tab = open_at(checked_to(5, hand_of(rivals: "2d 3d 4d 5d 6d  7s 7h 7c 7d Ts  Qs -- Qc 3s 5h")))
+  expect prompt(tab) == ["You lose 10 chips", "You took no rows, and Prudence took 3."]
+}
+
 test "a step in another tab clears a slide that was being tried in this one" {
   var hand = checked_to(3, hand_of())
   hand.bet([0; 3], [0; 3])

@@ -60,7 +60,9 @@ fn answering_prompt(game: Game, draft: Draft) -> Prompt {
   }
 }
 
-fn rows(count: Int) -> Text { count.with_noun("row", "rows") }
+fn rows(count: Int) -> Text {
+  if count == 0 { "no rows" } else { count.with_noun("row", "rows") }
+}
 
 fn sliding_prompt(layout: Layout, draft: Draft) -> Prompt {
   next = if layout.exposed == 4 { "show down" } else { "expose column {layout.exposed + 1}" }
