@@ -127,13 +127,30 @@ test "you're told when the rival fills an exposed gap, but not a hidden one" {
   decoy.bet([0; 3], [0; 3])
   tab = open_at(decoy)
   confirm(tab, "Stay and show down")
-  expect tab.is_visible("Prudence slid the three of diamonds into the gap.")
+  expect tab.is_visible("Prudence slid the three of diamonds into the top row.")
 
   var secret = checked_to(2, hand_of(rivals: "2d 4d 5d 6d --  2s 3c 3d Js Th  Qs Qc 5s 8c Qh"))
   secret.bet([0; 3], [0; 3])
   other = open_at(secret)
   confirm(other, "Stay and expose column 3")
   expect other.count(css(".rivals .gap")) == 1 and not other.screen().contains("three of diamonds")
+}
+
+test "a notice of the rival's slide covers nothing, and goes at your next step" {
+  var hand = checked_to(3, hand_of(rivals: "2s 3c 7h 3d Js  2d -- 4d 5d 6d  Qs Qc 5s 8c Qd"))
+  hand.bet([0; 3], [0; 3])
+  tab = open_at(hand)
+  (width, height) = each((1280, 720), (390, 800))
+  tab.resize(width, height)
+  confirm(tab, "Stay and expose column 4")
+  expect tab.texts(css(".notice, .toast"))
+    == ["Prudence slid the three of diamonds into the middle row."]
+
+  notice = tab.bounding_box(css(".notice"))
+  others = tab.bounding_boxes(css("header, .seats, .lane, .prompt > :not(.notice), #advance"))
+  expect others.size == 8 and not others.any(other => other.overlaps(notice))
+  confirm(tab, "Check all")
+  expect tab.count(css(".notice, .toast")) == 0
 }
 
 test "you're told whether a card that you slide will stay hidden" {

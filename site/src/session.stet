@@ -14,6 +14,7 @@ import ./rules/pots { Chips }
 import ./rules/showdown { total_gain }
 import ./rules/steps { Step }
 import ./sound { Cue }
+import ./wording { describe_filled_gap }
 
 pub const storage_key = "one-card-short"
 
@@ -30,6 +31,9 @@ pub live is_save_unreadable = @saved.is_unreadable
 pub live current = @saved.value.game
 pub var plan = Draft {}
 pub var shows_summary = false
+
+// What the rival's latest slide showed, until the next step.
+pub var notice: Text? = none
 
 pub live phase = @current?.hand.phase
 live your_layout = @current.map(game => game.hand.sight(:you).own)
@@ -142,8 +146,8 @@ fn play(step: Step) {
   sound.play(cue_after(step, game))
 
   // This is easy to miss, since a column turns at the same moment.
-  if game.hand.sight(:you).card_in_gap_of(before) is some(card) {
-    toasts.show("{game.rival.title()} slid the {card.name()} into the gap.")
+  if game.hand.sight(:you).card_in_gap_of(before) is some((card, row)) {
+    @notice = describe_filled_gap(card, row, game.rival)
   }
 }
 
@@ -183,4 +187,5 @@ fn make_if_current(edit career: Career, move: Move, seen: Game?, seeds: Seeds) -
 fn start_afresh() {
   @plan = Draft {}
   @shows_summary = false
+  @notice = none
 }

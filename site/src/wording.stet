@@ -2,7 +2,8 @@
 import ./draft { Draft }
 import ./game { Game }
 import ./rival/characters { Rival }
-import ./rules/layout { Layout, Slot, column_of, row_names, row_of }
+import ./rules/cards { Card }
+import ./rules/layout { Layout, Row, Slot, column_of, row_names, row_of }
 import ./rules/pots { Pot }
 import ./rules/showdown { Outcome, total_gain }
 
@@ -113,6 +114,11 @@ fn showdown_prompt(game: Game) -> Prompt {
     detail: "You took {rows(won)}, and {game.rival.title()} took {lost}.",
     button: if game.is_over() { "Finish the match" } else { "Deal hand {game.hand_number() + 1}" },
   }
+}
+
+// The row that lent the card is still a secret.
+pub fn describe_filled_gap(card: Card, row: Row, rival: Rival) -> Text {
+  "{rival.title()} slid the {card.name()} into the {row_names[row].lower_ascii()} row."
 }
 
 // How the latest wager went on one row.

@@ -1,7 +1,7 @@
 // All that one side may know about a hand. The rival decides from its sight, and the page is drawn
 // from yours.
 import ./cards { Card }
-import ./layout { Layout, Row, Slot }
+import ./layout { Layout, Row, Slot, row_of }
 import ./pots { Chips, Pots }
 
 // A slot as the other side sees it. A hidden gap looks just like a hidden card.
@@ -34,7 +34,8 @@ pub fn cards_among(faces: [Face]) -> List<Card> {
 
 pub fn Sight.opposite_row(self, row: Row) -> [Face] { @opposite[row * 5..row * 5 + 5] }
 
-// The card that the other side has slid into a gap that was showing earlier.
-pub fn Sight.card_in_gap_of(self, earlier: Sight) -> Card? {
-  if @opposite[try earlier.opposite.find(:gap)] is :card(card) { card } else { none }
+// The card that the other side has slid into a gap that was showing earlier, and that gap's row.
+pub fn Sight.card_in_gap_of(self, earlier: Sight) -> (Card, Row)? {
+  gap = try earlier.opposite.find(:gap)
+  if @opposite[gap] is :card(card) { (card, row_of(gap)) } else { none }
 }

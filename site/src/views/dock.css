@@ -12,6 +12,7 @@ footer {
 .prompt { flex: 1 }
 h2 { color: var(--gold); font-size: 1.35rem }
 p { color: var(--soft); font-size: 0.93rem; line-height: 1.35 }
+.notice { min-height: 0; color: var(--cream); font-weight: 700 }
 
 .buttons { display: flex; gap: 8px }
 button { min-height: 46px; white-space: nowrap }

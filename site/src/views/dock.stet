@@ -11,6 +11,7 @@ pub view Dock(game: Game) {
     <div class="prompt" role="status">
       <h2>{prompt.title}</h2>
       <p>{prompt.detail}</p>
+      if session.notice is some(notice) { <p class="notice">{notice}</p> }
     </div>
     <div class="buttons">
       if game.hand.phase == :arranging {
