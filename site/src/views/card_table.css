@@ -33,7 +33,7 @@
 
 .is-yours { background: rgb(134 232 183 / 0.1); box-shadow: inset 0 0 0 1px rgb(134 232 183 / 0.6) }
 .is-rivals { background: rgb(50 8 12 / 0.4); box-shadow: inset 0 0 0 1px rgb(255 148 120 / 0.45) }
-.showdown .is-yours :global(.rivals .slots) { filter: brightness(0.7) }
+.showdown .is-yours :global(.rivals .slots) { filter: var(--beaten) }
 
 .lane :global(.slots) { display: flex; gap: var(--gutter) }
 

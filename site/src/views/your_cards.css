@@ -30,8 +30,8 @@
   animation: deal 0.35s calc((var(--row) * 5 + var(--column)) * 25ms) ease-out backwards;
 }
 
-.exposed { --paper: #c6cbbb; box-shadow: none }
-.beaten { filter: brightness(0.7) }
+.exposed { --paper: #bfe4ff; box-shadow: none }
+.beaten { filter: var(--beaten) }
 .inviting .piece:not(.is-card) { animation: invite 0.9s ease-in-out infinite alternate }
 .picked { z-index: 2; scale: 1.07; box-shadow: 0 0 0 3px var(--gold), 0 10px 22px rgb(0 0 0 / 0.55) }
 .carried { z-index: 6; scale: 1.1; box-shadow: 0 16px 28px rgb(0 0 0 / 0.55); transition: scale 0.15s }
@@ -45,7 +45,7 @@
   font-size: calc(var(--card-width) * 0.19);
 }
 
-.is-card .seen { color: #3f524c }
+.is-card .seen { color: #0d4a85 }
 
 @keyframes deal {
   from { opacity: 0; transform: translate(40%, -30%) rotate(10deg) }

@@ -41,7 +41,7 @@ view YourSlot(layout: Layout, slot: Slot) {
 
 fn name_of(content: Card?) -> Text { content?.name() else "your gap" }
 
-// Until the showdown, it's the exposed cards that are dimmed. Then it's the rows that you lost.
+// Until the showdown, the exposed cards are blue. Then the rows that you lost are greyed.
 pub view YourCards(hand: Hand) {
   layout = session.plan.preview(hand.sight(:you).own)
   is_over = hand.phase == :showdown
