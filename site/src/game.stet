@@ -6,6 +6,7 @@ import ./rival/tactics { choose_bets, choose_calls, choose_slide }
 import ./rules/hand {
   Calls, Hand, Refusal, continues, differ_only_in_your_secrets, rival_sees_no_secrets,
 }
+import ./rules/history { History, ends_with, is_kept, keep, leads_to }
 import ./rules/layout { Slot }
 import ./rules/pots { Bets, Side, all_chips, can_both_ante, starting_chips, took_answer }
 import ./rules/showdown { Outcome, total_gain }
@@ -19,12 +20,21 @@ pub type Game {
   pub readonly rival: Rival,
   pub readonly hand: Hand,
   earlier_hands: List<[Outcome; 3]> = [],
+  // One for each hand. They hold hidden cards, so other modules see them only by `history`.
+  histories: [History; hands_in_match] = [[], [], [], [], []],
 }
   claim @earlier_hands.size < hands_in_match
   // Chips change hands only by the outcomes of rows.
   claim @hand.pots.your_start == starting_chips + @earlier_hands.sum(total_gain)
   // The rival answers within your step, so the next move is always yours.
   claim not @hand.is_waiting_for(:rival)
+  // An earlier hand's history ends with the chips that were paid.
+  // allow(slow-guard): there are at most four earlier hands.
+  claim every i, outcomes in @earlier_hands {
+    ends_with(@histories[i], outcomes, starting_chips + @earlier_hands[..i].sum(total_gain))
+  }
+  claim leads_to(@histories[@earlier_hands.size], @hand)
+  claim every i in @earlier_hands.size + 1..hands_in_match { @histories[i].is_empty() }
 
 pub Game is Json
 
@@ -47,6 +57,13 @@ pub spec fn is_step(step: Step, later: Game, earlier: Game) -> Bool {
     and moves_chips(step, later.hand, earlier.hand)
     and later.rival == earlier.rival
     and later.earlier_hands == earlier.earlier_hands
+    and every i in 0..hands_in_match {
+      if i == earlier.earlier_hands.size {
+        is_kept(later.histories[i], earlier.histories[i], step, later.hand)
+      } else {
+        later.histories[i] == earlier.histories[i]
+      }
+    }
 }
 
 // Takes your step, and whichever of the rival's go with it. `whim` seeds the rival's bluffs.
@@ -70,6 +87,8 @@ pub fn Game.play(edit self, step: Step, whim: Int) {
     :answer(calls) => @hand.answer(:you, calls)
     :slide(from) => @hand.slide(from, rival_slide(@hand))
   }
+
+  keep(edit @histories[@earlier_hands.size], step, @hand)
 }
 
 fn rival_bets(rival: Rival, hand: Hand, whim: Int) -> Bets {
@@ -84,6 +103,24 @@ pub fn Game.hand_number(self) -> Int { @earlier_hands.size + 1 }
 // The outcomes of every hand that has reached its showdown.
 pub fn Game.results(self) -> List<[Outcome; 3]> {
   if @hand.outcomes() is some(latest) { @earlier_hands + [latest] } else { @earlier_hands }
+}
+
+// The history of the hand with this number. It's none until that hand's showdown, and it's none
+// for good if the hand was locked in before histories were kept.
+pub fn Game.history(self, number: Int) -> History? {
+  spec finished = @earlier_hands.size + if @hand.phase == :showdown { 1 } else { 0 }
+  claim (result is not none) == (1 <= number <= finished and @histories[number - 1].size > 0)
+  claim if result is some(history) {
+    history == @histories[number - 1]
+      and ends_with(
+        history,
+        @results()[number - 1],
+        starting_chips + @earlier_hands[..number - 1].sum(total_gain),
+      )
+  }
+
+  if not (1 <= number <= @results().size) or @histories[number - 1].is_empty() { return none }
+  @histories[number - 1]
 }
 
 // The chips in front of a side, to which the pots are added at the showdown.
@@ -141,6 +178,7 @@ pub spec fn is_next_hand(later: Game, earlier: Game) -> Bool {
     and later.hand.pots.your_start == earlier.stack(:you)
     and later.hand.pots.holds_only_antes()
     and later.earlier_hands == earlier.results()
+    and later.histories == earlier.histories
 }
 
 pub fn Game.deal_next(edit self, seeds: Seeds) {

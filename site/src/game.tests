@@ -71,3 +71,27 @@ fn pots_after_bets(hand: Hand, columns: Int, whim: Int) -> pots.Pots {
   game.play(:bet([4; 3]), whim)
   game.hand.pots
 }
+
+test "a hand's history is kept back until its showdown, and then has each step" (seed: u32) {
+  set_time_limit(120s)
+  var rng = random.new(seed)
+  var game = Game { rival: :dex, hand: hand_of() }, seen = List<Hand>()
+  game.play(:arrange(tidy_slots(game.hand.sight(:you).own.cards())), 0)
+  while game.hand.phase != :showdown {
+    expect game.history(1) is none
+    game.play(careless_step(game, edit rng), rng.below(1000))
+    if game.hand.phase != :answering { seen.push(game.hand) }
+  }
+
+  expect game.history(1) == seen
+  game.deal_next(some_seeds)
+  game.play(:lock_in, 0)
+  expect game.history(1) == seen and [0, 2, 3, 6].all(number => game.history(number) is none)
+  expect json.decode<Game>(json.encode(game)) == game
+}
+
+test "a hand that was locked in with no history never gets part of one" {
+  var game = Game { rival: :dex, hand: checked_to(1, hand_of()) }, rng = random.new(1)
+  while game.hand.phase != :showdown { game.play(careless_step(game, edit rng), 0) }
+  expect game.history(1) is none
+}
