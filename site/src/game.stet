@@ -134,9 +134,7 @@ pub fn Game.stack(self, side: Side) -> Int {
         0
       }
 
-  outcomes = @hand.outcomes() else return @hand.pots.stack(side)
-  yours = @hand.pots.your_start + total_gain(outcomes)
-  if side == :you { yours } else { all_chips - yours }
+  @hand.stack(side)
 }
 
 pub proof fn no_chip_is_made_or_lost(game: Game) {

@@ -288,6 +288,13 @@ fn Hand.outcome(self, row: Row) -> Outcome {
   settle(@pots.rows[row], @yours.strength(row), @rivals.strength(row))
 }
 
+// The chips in front of a side, to which the pots are added at the showdown.
+pub fn Hand.stack(self, side: Side) -> Int {
+  outcomes = @outcomes() else return @pots.stack(side)
+  yours = @pots.your_start + total_gain(outcomes)
+  if side == :you { yours } else { all_chips - yours }
+}
+
 // The side that a row's pot goes to, once a fold or the showdown has decided it.
 pub fn Hand.taker(self, row: Row) -> Side? {
   spec is_decided = @phase == :showdown or not @pots.rows[row].is_open()
