@@ -1,4 +1,5 @@
 @import "stet/look";
+@import "./felt.css";
 
 @palette { color: #e9b949; gray: neutral }
 

@@ -7,6 +7,7 @@ import ./views/card_table { CardTable }
 import ./views/commands
 import ./views/help { Help }
 import ./views/lobby { Lobby }
+import ./views/look_back { LookBack }
 import ./views/summary { Summary }
 import ./views/top_bar { TopBar }
 
@@ -25,6 +26,7 @@ view Page() {
     if session.current is some(game) {
       <CardTable game={game}/>
       if session.shows_summary { <Summary game={game}/> }
+      <LookBack game={game}/>
     } else {
       <Lobby/>
     }

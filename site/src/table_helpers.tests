@@ -3,6 +3,7 @@ import json
 import test_tabs { BrowserTab, css, open_blank_tab, wait }
 import ./rules/cards { Suit }
 import ./rules/hand { Hand }
+import ./rules/history { History }
 import ./rules/showdown { Outcome }
 import ./session { storage_key }
 
@@ -22,6 +23,33 @@ pub fn saved_at(hand: Hand, rival: Str = "prudence") -> Text {
   decided = Outcome { ..split, winner: if lead > 0 { :you } else { :rival }, stake: lead.abs() }
   earlier = List.filled(if lead == 0 { 0 } else { 1 }, [decided, split, split])
   json.fill(`{"game": {"rival": ?, "hand": ?, "earlier_hands": ?}}`, rival, hand, earlier)
+}
+
+// Opens the page at the end of this history, in the first hand of a match against Dex.
+pub fn open_after(history: History) -> BrowserTab {
+  saved = json.fill(
+    `{"game": {"rival": "dex", "hand": ?, "histories": [?, [], [], [], []]}}`,
+    history.last(),
+    history,
+  )
+
+  tab = open_blank_tab()
+  tab.store(:local, storage_key, saved)
+  tab.visit("/")
+  tab
+}
+
+// Looks back at this history, and steps to a moment, counting from 1.
+pub fn open_moment(history: History, moment: Int) -> BrowserTab {
+  tab = open_after(history)
+  tab.click("Look back")
+  for _ in 1..moment { tab.press("right") }
+  tab
+}
+
+// The texts of these elements in the look back, and not on the table behind it.
+pub fn seen_back(tab: BrowserTab, selector: Str) -> List<Text> {
+  tab.texts(css(".look-back {selector}"))
 }
 
 // Presses the main button, which has to have this label.

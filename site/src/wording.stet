@@ -3,6 +3,7 @@ import ./draft { Draft }
 import ./game { Game }
 import ./rival/characters { Rival }
 import ./rules/cards { Card }
+import ./rules/hand { Hand }
 import ./rules/layout { Layout, Row, Slot, column_of, row_names, row_of }
 import ./rules/pots { Pot }
 import ./rules/showdown { Outcome, total_gain }
@@ -99,21 +100,19 @@ fn describe_slide(layout: Layout, from: Slot) -> Text {
 
 fn showdown_prompt(game: Game) -> Prompt {
   outcomes = game.hand.outcomes() else panic("a showdown has outcomes")
-  gain = total_gain(outcomes)
-  chips = gain.abs().with_noun("chip", "chips")
   won = outcomes.count(outcome => outcome.winner == :you)
   lost = outcomes.count(outcome => outcome.winner == :rival)
   Prompt {
-    title: if gain > 0 {
-      "You win {chips}"
-    } else if gain < 0 {
-      "You lose {chips}"
-    } else {
-      "You break even"
-    },
+    title: showdown_title(game.hand),
     detail: "You took {rows(won)}, and {game.rival.title()} took {lost}.",
     button: if game.is_over() { "Finish the match" } else { "Deal hand {game.hand_number() + 1}" },
   }
+}
+
+pub fn showdown_title(hand: Hand) -> Text {
+  gain = total_gain(hand.outcomes() else panic("a showdown has outcomes"))
+  chips = gain.abs().with_noun("chip", "chips")
+  if gain > 0 { "You win {chips}" } else if gain < 0 { "You lose {chips}" } else { "You break even" }
 }
 
 // The row that lent the card is still a secret.

@@ -13,7 +13,7 @@ import ./your_cards { YourCards, YourRow }
 pub view CardTable(game: Game) {
   live sight = game.hand.sight(:you)
 
-  <main class="table {game.hand.phase.name}">
+  <main class="felt {game.hand.phase.name}">
     <Seats game={game}/>
     <div class="lanes">
       for row in 0..3 { <Lane game={game} sight={@sight} row={row}/> }

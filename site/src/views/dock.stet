@@ -3,6 +3,7 @@ import ../game { Game }
 import ../orders { Order }
 import ../session
 import ../wording { prompt_for }
+import ./look_back
 
 pub view Dock(game: Game) {
   prompt = prompt_for(game, session.plan)
@@ -18,6 +19,8 @@ pub view Dock(game: Game) {
         for order in Order.all {
           <button on.click={session.lay_out(order)}>{order.label}</button>
         }
+      } else if game.hand.phase == :showdown {
+        <button on.click={look_back.open(game, game.hand_number())}>"Look back"</button>
       }
       <button class="primary" id="advance" on.click={session.advance()}>{prompt.button}</button>
     </div>

@@ -26,7 +26,7 @@ table mood_on(occasion: Occasion) -> Mood {
   else               => :calm
 }
 
-view Stack(name: Str, chips: Int) {
+pub view Stack(name: Str, chips: Int) {
   <p class="purse">
     <b>{name}</b>
     <span>

@@ -64,7 +64,7 @@ view Choice(row: Row, label: Str, is_chosen: Bool, children: view(), on.choose) 
   </button>
 }
 
-view Verdict(outcome: Outcome, rival: Rival) {
+pub view Verdict(outcome: Outcome, rival: Rival) {
   <p class="verdict" class.gained={outcome.gain() > 0} class.lost={outcome.gain() < 0}>
     "{describe_outcome(outcome, rival)} "
     <strong>{signed(outcome.gain())}</strong>

@@ -1,5 +1,6 @@
-/* Everything is measured from the width of a card, which is as large as the window allows. */
-.table {
+/* The lanes, which the table and a look back both have.
+   Everything is measured from the width of a card, which is as large as the window allows. */
+.felt {
   --card-width: clamp(50px, min((100vw - 310px) / 10.7, (100dvh - 376px) / 4.2), 124px);
   --card-height: calc(var(--card-width) * 1.4);
   --card-radius: calc(var(--card-width) * 0.09);
@@ -33,11 +34,11 @@
 
 .is-yours { background: rgb(134 232 183 / 0.1); box-shadow: inset 0 0 0 1px rgb(134 232 183 / 0.6) }
 .is-rivals { background: rgb(50 8 12 / 0.4); box-shadow: inset 0 0 0 1px rgb(255 148 120 / 0.45) }
-.showdown .is-yours :global(.rivals .slots) { filter: var(--beaten) }
+.showdown .is-yours .rivals .slots { filter: var(--beaten) }
 
-.lane :global(.slots) { display: flex; gap: var(--gutter) }
+.lane .slots { display: flex; gap: var(--gutter) }
 
-.lane :global(.holding) {
+.lane .holding {
   font-family: var(--font-heading);
   font-size: calc(var(--caption) * 0.3 + 8px);
   line-height: var(--caption);
@@ -54,7 +55,7 @@
 
 /* On a narrow screen the rival's row goes above yours, and the pot beside them both. */
 @media (width < 860px) {
-  .table {
+  .felt {
     --card-width: min((100vw - 142px) / 5.32, 68px);
     --inset: 6px;
     --caption: 19px;
@@ -70,9 +71,9 @@
     grid-template: "rivals middle" 50% "yours middle" 50% / var(--row-width) clamp(120px, 100vw - 400px, 244px);
   }
 
-  .lane :global(.holding) { font-size: min(0.82rem, var(--card-width) * 0.28) }
+  .lane .holding { font-size: min(0.82rem, var(--card-width) * 0.28) }
 
-  .lane :global(.holding::before) {
+  .lane .holding::before {
     content: attr(data-owner);
     margin-right: 0.5em;
     color: var(--gold);
@@ -80,7 +81,7 @@
   }
 
   /* The bar can lie over the table, so a control that gets the focus is scrolled clear of it. */
-  .lane :global(button) { scroll-margin-bottom: 11rem }
+  .lane button { scroll-margin-bottom: 11rem }
 
   .middle { gap: 6px; padding: 0 0 var(--inset) 8px }
 }

@@ -1,0 +1,89 @@
+// What each moment of a look back shows.
+import test_tabs { BrowserTab, css, role }
+import ./looking_back/samples { eventful_hand, folded_hand, tied_hand }
+import ./rules/cards { Suit }
+import ./table_helpers { open_moment, seen_back }
+
+with test_tabs
+
+// Reads one side's cards from their drawings. Those that are marked as hidden are in brackets.
+fn past_rows(tab: BrowserTab, side: Str) -> List<Text> {
+  List.filled_by(3, row => {
+    place = ".look-back .lane:nth-child({row + 1}) .{side}"
+    List.filled_by(5, column => past_card(tab, "{place} .slot:nth-child({column + 1})")).join(" ")
+  })
+}
+
+fn past_card(tab: BrowserTab, slot: Str) -> Text {
+  suit = Suit.all.first_where(suit => tab.count(css("{slot} .{suit.name}")) == 1)
+  word = suit.map(it => tab.texts(css(slot))[0] + it.name.first_bytes(1)) else "--"
+  if tab.count(css("{slot} .unseen")) == 1 { "[{word}]" } else { word }
+}
+
+test "buttons and arrow keys step through a hand either way, and stop at its ends" {
+  tab = open_moment(eventful_hand(), 1)
+  uses_keys = each(true, false)
+  titles = [
+    "Lock-in, and column 1 turns", "Wager 1", "Slide 1, and column 2 turns", "Wager 2",
+    "Slide 2, and column 3 turns", "Wager 3", "Slide 3, and column 4 turns", "Wager 4",
+    "Slide 4, and column 5 turns", "Result: you win 11 chips",
+  ]
+
+  for i, title in titles {
+    expect seen_back(tab, "h3") == [title] and tab.is_visible("Moment {i + 1} of 10")
+    if uses_keys or i == 9 { tab.press("right") } else { tab.click("Next moment") }
+  }
+
+  for i, title in reverse titles {
+    expect seen_back(tab, "h3") == [title]
+    if uses_keys or i == 0 { tab.press("left") } else { tab.click("Previous moment") }
+  }
+
+  expect tab.is_visible("Moment 1 of 10")
+}
+
+test "a moment has the pots, the stacks, every card and hand, and who is ahead" {
+  tab = open_moment(eventful_hand(), 2)
+  expect seen_back(tab, ".total") == ["14", "10", "4"]
+  expect seen_back(tab, ".purse strong") == ["86", "86"]
+  expect past_rows(tab, "yours")
+    == ["Ah [Kh] [--] [9h] [4h]", "Qs [Qd] [7c] [7d] [3s]", "8c [8s] [Jd] [5c] [2h]"]
+  expect past_rows(tab, "rivals")
+    == ["5d [6s] [7s] [8d] [9c]", "10c [10s] [4c] [--] [Kd]", "Js [3c] [6d] [Ac] [10d]"]
+  expect seen_back(tab, ".holding") == [
+    "Four-flush, ace high", "Straight, nine high", "Two pair, queens and sevens", "Pair of tens",
+    "Pair of eights", "High card, ace",
+  ]
+  expect seen_back(tab, ".leader") == ["Dex is ahead", "You're ahead", "You're ahead"]
+  expect tab.is_visible(role(:img, "king of hearts, hidden"))
+}
+
+test "the cards are where they then lay" {
+  tab = open_moment(eventful_hand(), 5)
+  expect past_rows(tab, "rivals")[1..] == ["10c 10s 4c [10d] [Kd]", "Js 3c 6d [Ac] [--]"]
+  expect seen_back(tab, ".rivals .holding")[1] == "Three tens"
+  expect seen_back(tab, ".leader")[1] == "Dex is ahead"
+  tab.press("left")
+  expect past_rows(tab, "rivals")[1..] == ["10c 10s [4c] [--] [Kd]", "Js 3c [6d] [Ac] [10d]"]
+  expect seen_back(tab, ".leader")[1] == "You're ahead"
+}
+
+test "the result has each row's gain, and the stacks that were paid" {
+  tab = open_moment(eventful_hand(), 10)
+  expect seen_back(tab, ".verdict") == ["Row won +21", "You folded −8", "You folded −2"]
+  expect seen_back(tab, ".purse strong") == ["111", "89"]
+  expect tab.count(css(".was-hidden")) == 0 and tab.count(css(".look-back .beaten")) == 3
+}
+
+test "a hand that's folded at once has three moments" {
+  tab = open_moment(folded_hand(), 2)
+  expect tab.is_visible("Moment 2 of 3") and tab.count(css(".was-hidden")) == 24
+  expect seen_back(tab, ".purse strong") == ["90", "90"]
+  tab.press("right")
+  expect seen_back(tab, ".verdict strong") == ["−5", "−3", "−2"]
+  expect seen_back(tab, ".purse strong") == ["90", "110"]
+}
+
+test "nobody is ahead in a tied row" {
+  expect seen_back(open_moment(tied_hand(), 1), ".leader")[0] == "Tied"
+}
