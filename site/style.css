@@ -45,7 +45,7 @@ dialog {
 .gained { color: var(--mint) }
 .lost { color: var(--coral) }
 
-button:not(.plain, .ghost, [role="tab"]) {
+button:not(.plain, .ghost, .link, [role="tab"]) {
   color: var(--cream);
   background: rgb(255 255 255 / 0.07);
   border-color: var(--line);

@@ -1,7 +1,9 @@
 // The page wrote this save before it kept histories, at hand 2's first wager.
 import test_tabs { BrowserTab, css, open_blank_tab }
+import ./rules/samples { hand_of }
 import ./session { storage_key }
-import ./table_helpers { drawn_rows, prompt, stacks }
+import ./table_helpers { confirm, drawn_rows, open_at, play_hand, prompt, stacks }
+import ./wording { signed }
 
 with test_tabs
 
@@ -22,4 +24,34 @@ test "a match that was saved with no histories has the same cards, chips and rec
   tab.click("Leave")
   tab.click("Resign")
   expect tab.texts(css("article small")) == ["Won 0, lost 1", "Not played yet", "Won 0, lost 1"]
+}
+
+test "it plays on, and only the hands that were locked in since have a look back" {
+  set_time_limit(120s)
+  tab = open_old_save()
+  tab.click("Mute")
+  play_hand(tab)
+  tab.click("Look back")
+  expect tab.is_visible("Hand 2 has no look back")
+  tab.click("Close")
+  gain = (stacks(tab)[0].to_int() else panic("a stack is a number")) - 78
+  confirm(tab, "Deal hand 3")
+  play_hand(tab)
+  expect tab.texts(css(".progress button"))[..2] == ["−22", signed(gain)]
+  for number in 1..=2 {
+    tab.click(css(".progress li:nth-child({number}) button"))
+    expect tab.is_visible("Hand {number} has no look back")
+    tab.press("escape")
+  }
+
+  tab.click(css(".progress li:nth-child(3) button"))
+  expect tab.is_visible("Moment 1 of 10")
+}
+
+test "a hand that was saved before its lock-in gets a whole look back" {
+  tab = open_at(hand_of())
+  tab.click("Mute")
+  play_hand(tab)
+  tab.click("Look back")
+  expect tab.is_visible("Moment 1 of 10")
 }

@@ -58,6 +58,11 @@ pub fn confirm(tab: BrowserTab, label: Str) {
   wait(1s)
 }
 
+// Takes the main button's choice at every step, until the hand's showdown.
+pub fn play_hand(tab: BrowserTab) {
+  while tab.count(css(".verdict")) == 0 { confirm(tab, css("#advance")) }
+}
+
 pub fn prompt(tab: BrowserTab) -> List<Text> { tab.texts(css(".prompt > *")) }
 pub fn your_holdings(tab: BrowserTab) -> List<Text> { tab.texts(css(".yours .holding")) }
 pub fn rival_holdings(tab: BrowserTab) -> List<Text> { tab.texts(css(".rivals .holding")) }

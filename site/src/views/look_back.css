@@ -26,15 +26,15 @@
   background: #0a131f;
 }
 
-h2 { margin: 0 auto 0 0; font-size: 1.3rem; white-space: nowrap }
+.bar h2 { margin: 0 auto 0 0; font-size: 1.3rem; white-space: nowrap }
 small { margin-left: 0.4em; color: var(--soft); font: 400 0.9rem var(--font-sans) }
 button { min-width: 44px; min-height: 42px }
 [aria-disabled="true"] { opacity: 0.45; cursor: default }
 
 @media (width < 620px) {
   .bar { gap: 4px; padding: 3px 6px 3px 10px }
-  h2 { font-size: 1.1rem; line-height: 1.1 }
+  .bar h2 { font-size: 1.1rem; line-height: 1.1 }
   small { display: block; margin: 0; font-size: 0.8rem }
-  button { width: 52px; padding: 0 }
+  .bar button { width: 52px; padding: 0 }
   button span { display: none }
 }

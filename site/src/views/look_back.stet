@@ -8,15 +8,18 @@ import ../rival/characters { Rival }
 import ../rules/history { History }
 import ./past_table { PastTable }
 
-data Opened { number: Int, history: History }
+data Finished { number: Int, history: History? }
 
-var opened: Opened? = none
+var chosen: Finished? = none
 
-pub fn open(game: Game, number: Int) {
-  @opened = game.history(number).map(history => Opened { number, history })
+pub fn open(game: Game, number: Int) { @chosen = Finished { number, history: game.history(number) } }
+
+fn close() { @chosen = none }
+
+// Another tab may have left the match, or replaced it.
+fn Finished.is_in(self, game: Game) -> Bool {
+  @number <= game.results().size and game.history(@number) == @history
 }
-
-fn close() { @opened = none }
 
 pub type Shortcut = previous | next | close
 
@@ -27,9 +30,18 @@ pub const keys: List<Command<Shortcut>> = [
 ]
 
 pub view LookBack(game: Game) {
-  hand = @opened else return
+  hand = @chosen else return
+  if not hand.is_in(game) { return }
 
-  <Moments number={hand.number} history={hand.history} rival={game.rival}/>
+  if hand.history is some(history) {
+    <Moments number={hand.number} history={history} rival={game.rival}/>
+  } else {
+    <dialog.Dialog class="no-look-back" aria-label="No look back" on.close={close()}>
+      <h2>"Hand {hand.number} has no look back"</h2>
+      <p>"It was locked in before this page began to keep them."</p>
+      <button class="primary" on.click={close()}>"Close"</button>
+    </dialog.Dialog>
+  }
 }
 
 view Moments(number: Int, history: History, rival: Rival) {

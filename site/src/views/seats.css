@@ -35,6 +35,25 @@ li {
   text-align: center;
 }
 
+li button {
+  position: relative;
+  display: block;
+  width: 100%;
+  height: 100%;
+  min-height: 0;
+  padding: 0;
+  border-radius: inherit;
+  color: inherit;
+  font: inherit;
+  text-align: center;
+  box-shadow: inset 0 0 0 1px currentColor;
+
+  &:hover { background: rgb(255 255 255 / 0.16) }
+
+  /* A finger gets more to aim at than the figure. */
+  &::after { content: ""; position: absolute; inset: -18px -1.5px -6px }
+}
+
 .playing { box-shadow: inset 0 0 0 1.5px var(--gold) }
 
 @keyframes speak {

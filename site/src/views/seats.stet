@@ -4,6 +4,7 @@ import ../rival/banter { Occasion, occasion_of, remark }
 import ../rules/pots { Side }
 import ../rules/showdown { total_gain }
 import ../wording { signed }
+import ./look_back
 import ./portrait { Mood, Portrait }
 
 pub view Seats(game: Game) {
@@ -44,7 +45,8 @@ view YourChip() {
   </svg>
 }
 
-// A mark for each hand of the match, which shows your gain or loss once it's been played.
+// A mark for each hand of the match. Once that's been played, it shows your gain or loss, and opens
+// the look back.
 view Progress(game: Game) {
   gains = game.results().map(total_gain)
 
@@ -53,7 +55,15 @@ view Progress(game: Game) {
     <ol>
       for i in 0..hands_in_match {
         if gains.get(i) is some(gain) {
-          <li class.gained={gain > 0} class.lost={gain < 0}>{signed(gain)}</li>
+          <li class.gained={gain > 0} class.lost={gain < 0}>
+            <button
+              class="plain"
+              aria-label="Look back at hand {i + 1}, {signed(gain)}"
+              on.click={look_back.open(game, i + 1)}
+            >
+              {signed(gain)}
+            </button>
+          </li>
         } else {
           <li class.playing={i + 1 == game.hand_number()} aria-hidden="true"></li>
         }

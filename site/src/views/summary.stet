@@ -1,11 +1,13 @@
 // The end of a match: who won it, and what each row of each hand brought you.
 import fields
+import icons { Icon }
 import extra/data_table
 import widgets/dialog
 import ../game { Game }
 import ../rules/showdown { Outcome, total_gain }
 import ../session
 import ../wording { signed }
+import ./look_back
 import ./portrait { Mood, Portrait }
 
 data Line { hand: Int, top: Text, middle: Text, bottom: Text, total: Text }
@@ -14,14 +16,20 @@ pub Line is fields.Fields
 pub view Summary(game: Game) {
   (title, mood) = ending(game)
 
-  <dialog.AlertDialog aria-label="The match is over" on.close={session.close_summary()}>
+  // An Escape that's still held from closing a look back mustn't close this too.
+  <dialog.AlertDialog
+    aria-label="The match is over"
+    on.close={session.close_summary()}
+    on.keydown.escape={if event.repeat { event.prevent_default() }}
+  >
     <div class="summary">
       <Portrait rival={game.rival} mood={mood}/>
       <h2 tabindex="-1" autofocus>{title}</h2>
       <p>
         "You finish with {game.stack(:you).with_noun("chip", "chips")} to {game.rival.title()}'s {game.stack(:rival)}."
       </p>
-      <Ledger results={game.results()}/>
+      <Ledger results={game.results()} on.choose={look_back.open(game, value)}/>
+      <p>"Choose a hand to look back at it."</p>
       <div class="row">
         <button on.click={session.leave()}>"Choose a rival"</button>
         <button class="primary" on.click={session.start(game.rival)}>"Rematch"</button>
@@ -38,7 +46,7 @@ fn ending(game: Game) -> (Text, Mood) {
   }
 }
 
-view Ledger(results: List<[Outcome; 3]>) {
+view Ledger(results: List<[Outcome; 3]>, on.choose: Int) {
   live lines = List.filled_by(results.size, i => line_for(i + 1, results[i]))
   live columns = ["Hand", "Top", "Middle", "Bottom", "Total"].map(label => {
     data_table.column(label.lower_ascii(), label, sortable: false, numeric: label != "Hand")
@@ -46,7 +54,21 @@ view Ledger(results: List<[Outcome; 3]>) {
 
   live ledger = data_table.table(@lines, line => "{line.hand}", @columns)
 
-  <data_table.Table class="ledger" table={@ledger} label="Your chips, hand by hand" cards={false}/>
+  <data_table.Table class="ledger" table={@ledger} label="Your chips, hand by hand" cards={false}>
+    view cell(line, field) {
+      if field == "hand" {
+        <button
+          class="link row-link"
+          aria-label="Look back at hand {line.hand}"
+          on.click={on.choose(line.hand)}
+        >
+          "{line.hand}"<Icon name={icons.history}/>
+        </button>
+      } else {
+        "{@ledger.cell_text(line, field)}"
+      }
+    }
+  </data_table.Table>
 }
 
 fn line_for(hand: Int, outcomes: [Outcome; 3]) -> Line {
