@@ -1,7 +1,8 @@
 // What each moment of a look back shows.
 import test_tabs { BrowserTab, css, role }
-import ./looking_back/samples { eventful_hand, folded_hand, tied_hand }
+import ./looking_back/histories { eventful_hand, folded_hand, locked_in, tied_hand, wager }
 import ./rules/cards { Suit }
+import ./rules/samples { your_sample }
 import ./table_helpers { open_moment, seen_back }
 
 with test_tabs
@@ -86,4 +87,59 @@ test "a hand that's folded at once has three moments" {
 
 test "nobody is ahead in a tied row" {
   expect seen_back(open_moment(tied_hand(), 1), ".leader")[0] == "Tied"
+}
+
+test "a wager has both bets on each open row, any call or fold, and their marks" {
+  tab = open_moment(eventful_hand(), 2)
+  expect seen_back(tab, ".deed") == [
+    "You checked, then called",
+    "Dex bet 2",
+    "You bet 2",
+    "Dex checked, then called",
+    "You checked, then folded the better hand",
+    "Dex bet 2 from behind",
+  ]
+
+  for _ in 0..2 { tab.press("right") }
+  expect seen_back(tab, ".deed")
+    == ["You checked", "Dex checked", "You checked", "Dex checked", "You folded earlier"]
+
+  for _ in 0..2 { tab.press("right") }
+  expect seen_back(tab, ".deed") == [
+    "You checked, then called",
+    "Dex bet 6",
+    "You checked, then called",
+    "Dex bet 3",
+    "You folded earlier",
+  ]
+
+  for _ in 0..2 { tab.press("right") }
+  expect seen_back(tab, ".deed") == [
+    "You bet 8",
+    "Dex bet 4 from behind, then called",
+    "You checked, then folded",
+    "Dex bet 8",
+    "You folded earlier",
+  ]
+  expect seen_back(tab, ".total") == ["42", "16", "4"]
+  expect seen_back(tab, ".purse strong") == ["69", "69"]
+}
+
+test "bets on a tied row aren't marked" {
+  tab = open_moment(tied_hand(), 2)
+  expect seen_back(tab, ".deed")[..2] == ["You bet 2", "Dex bet 2"]
+  expect seen_back(tab, "mark").is_empty()
+}
+
+test "your bluff and the rival's fold are marked too, but not a fold of a tied row" {
+  var history = locked_in(your_sample, "2s 3s 5s 6s 7s  Ad Jd 8d 3d 9h  Qs -- Qc 5h 7d")
+  wager(edit history, [2; 3], [1, 0, 0], rival_calls: [false; 3])
+  expect seen_back(open_moment(history, 2), ".deed") == [
+    "You bet 2",
+    "Dex bet 1 from behind, then folded",
+    "You bet 2",
+    "Dex checked, then folded",
+    "You bet 2 from behind",
+    "Dex checked, then folded the better hand",
+  ]
 }

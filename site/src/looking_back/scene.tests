@@ -1,4 +1,4 @@
-import ./samples { eventful_hand, folded_hand, tied_hand }
+import ./histories { eventful_hand, folded_hand, tied_hand }
 
 fn stacks(scene: Scene) -> (Int, Int) { (scene.stack(:you), scene.stack(:rival)) }
 fn leaders(scene: Scene) -> List<Side?> { List.filled_by(3, row => scene.leader(row)) }

@@ -22,6 +22,16 @@
 
 .middle { gap: 2px; padding-inline: 6px; font-size: 0.85rem; line-height: 1.2; text-align: center }
 .leader { font-weight: 700 }
+.middle > p { font-size: inherit }
+
+mark {
+  padding: 0 0.3em;
+  border-radius: 0.3em;
+  color: #2a1e02;
+  background: var(--gold);
+  box-decoration-break: clone;
+  font-weight: 700;
+}
 
 .story {
   min-height: 104px;
@@ -32,6 +42,7 @@
 }
 
 h3 { color: var(--gold); font-size: 1.25rem }
+.story p { font-size: 0.93rem; line-height: 1.35 }
 
 @media (width < 860px) {
   .stacks { grid-template-columns: auto 1fr auto; font-size: 0.8rem }
@@ -41,4 +52,5 @@ h3 { color: var(--gold); font-size: 1.25rem }
   /* What happened goes first, where it needn't be scrolled to. */
   .story { order: -1; min-height: 122px; padding: 6px 10px }
   h3 { font-size: 1.1rem }
+  .story p { font-size: 0.8rem }
 }

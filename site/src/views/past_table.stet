@@ -2,6 +2,7 @@
 import icons { Icon }
 import ../looking_back/narration { describe_leader, name_of, title_of }
 import ../looking_back/scene { Scene }
+import ../looking_back/wagers { Play, play_in }
 import ../rival/characters { Rival }
 import ../rules/layout { Layout, Row, Slot, row_names, slot_at }
 import ../rules/pots { Side }
@@ -20,8 +21,19 @@ pub view PastTable(scene: Scene, rival: Rival) {
     <div class="lanes">
       for row in 0..3 { <Lane scene={scene} row={row} rival={rival}/> }
     </div>
-    <div class="story" role="status"><h3>{title_of(scene)}</h3></div>
+    <div class="story" role="status">
+      <h3>{title_of(scene)}</h3>
+      <Story scene={scene} rival={rival}/>
+    </div>
   </div>
+}
+
+view Story(scene: Scene, rival: Rival) {
+  match scene.event {
+    :lock_in => <p>"You and {rival.title()} paid the antes, and laid out your cards like this."</p>
+    :wager => <p>"The bets are beside each row. Any mark goes by the cards as they then lay."</p>
+    else => {}
+  }
 }
 
 view Lane(scene: Scene, row: Row, rival: Rival) {
@@ -44,9 +56,24 @@ view Lane(scene: Scene, row: Row, rival: Rival) {
       } else if scene.before.pots.rows[row].standing is :folded_by(side) {
         <p class="deed">"{name_of(side, rival)} folded earlier"</p>
       }
+      for side in Side.all {
+        play = play_in(scene, side, row) else continue
+        <Deed name={name_of(side, rival)} play={play}/>
+      }
     </div>
     <Holding scene={scene} side={:rival} row={row} rival={rival}/>
   </section>
+}
+
+view Deed(name: Str, play: Play) {
+  <p class="deed">
+    if play.bet == 0 { "{name} checked" } else { "{name} bet {play.bet}" }
+    if play.mark == :from_behind { " " <mark>"from behind"</mark> }
+    if play.answer is some(answer) {
+      ", then "
+      if play.mark == :folded_better { <mark>"folded the better hand"</mark> } else { {answer.name} }
+    }
+  </p>
 }
 
 view Holding(scene: Scene, side: Side, row: Row, rival: Rival) {
