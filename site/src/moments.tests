@@ -143,3 +143,37 @@ test "your bluff and the rival's fold are marked too, but not a fold of a tied r
     "Dex checked, then folded the better hand",
   ]
 }
+
+test "a slide has each side's card and its places, and your best choice" {
+  tab = open_moment(eventful_hand(), 3)
+  missed = "Your best choice was to slide the two of hearts, 14 chips better."
+  expect seen_back(tab, ".story p") == ["You stayed.", "Dex stayed.", missed]
+
+  for _ in 0..2 { tab.press("right") }
+  expect seen_back(tab, ".story p") == [
+    "You stayed.",
+    "Dex slid the ten of diamonds from bottom column 5 to middle column 4. secret",
+    missed,
+  ]
+  expect seen_back(tab, ".moved") == ["10", "gap"]
+
+  for _ in 0..2 { tab.press("right") }
+  expect seen_back(tab, ".story p") == [
+    "You slid the two of hearts from bottom column 5 to top column 3.",
+    "Dex stayed.",
+    "Your slide was your best choice.",
+  ]
+
+  for _ in 0..2 { tab.press("right") }
+  expect seen_back(tab, ".story p")
+    == ["You stayed.", "Dex stayed.", "Staying was your best choice."]
+}
+
+test "among equal choices, staying comes first, and then the leftmost card" {
+  (rivals_card, best) = each(("5c", "slide the eight of diamonds"), ("3c", "stay"))
+  expect seen_back(open_moment(tied_hand(rivals_card), 3), ".story p") == [
+    "You slid the queen of clubs from middle column 2 to bottom column 5. secret",
+    "Dex stayed.",
+    "Your best choice was to {best}, 6 chips better.",
+  ]
+}

@@ -1,9 +1,10 @@
 // What a look back says about each scene.
 import ../rival/characters { Rival }
-import ../rules/layout { Row }
+import ../rules/layout { Row, Slot, column_of, row_names, row_of }
 import ../rules/pots { Side }
 import ../wording { showdown_title }
 import ./scene { Scene }
+import ./slides { Slide, best_slide, slide_in }
 
 pub fn name_of(side: Side, rival: Rival) -> Text {
   if side == :you { "You" } else { rival.title() }
@@ -25,4 +26,25 @@ pub fn describe_leader(scene: Scene, row: Row, rival: Rival) -> Text {
     some(:rival) => "{rival.title()} is ahead"
     none => "Tied"
   }
+}
+
+pub fn describe_slide(slide: Slide) -> Text {
+  "slid the {slide.card.name()} from {place_of(slide.from)} to {place_of(slide.to)}."
+}
+
+fn place_of(slot: Slot) -> Text {
+  "{row_names[row_of(slot)].lower_ascii()} column {column_of(slot) + 1}"
+}
+
+pub fn describe_best_slide(scene: Scene) -> Text {
+  best = best_slide(scene)
+  if best.better_by == 0 {
+    deed = if slide_in(scene, :you) is none { "Staying" } else { "Your slide" }
+    return "{deed} was your best choice."
+  }
+
+  margin = "{best.better_by.with_noun("chip", "chips")} better"
+  from = best.choice else return "Your best choice was to stay, {margin}."
+  card = scene.before.sight(:you).own.slots[from] else panic("the gap can't slide")
+  "Your best choice was to slide the {card.name()}, {margin}."
 }

@@ -13,6 +13,7 @@
 .legend { display: flex; justify-content: center; align-items: center; gap: 6px; color: var(--soft); font-size: 0.85rem }
 
 .slot { position: relative; width: var(--card-width); border-radius: var(--card-radius) }
+.moved { box-shadow: 0 0 0 3px var(--gold) }
 .beaten { filter: var(--beaten) }
 
 /* A card that was hidden keeps the color of its back. */
@@ -42,7 +43,8 @@ mark {
 }
 
 h3 { color: var(--gold); font-size: 1.25rem }
-.story p { font-size: 0.93rem; line-height: 1.35 }
+.story p { font-size: 0.93rem; line-height: 1.3 }
+.hindsight { color: var(--mint) }
 
 @media (width < 860px) {
   .stacks { grid-template-columns: auto 1fr auto; font-size: 0.8rem }

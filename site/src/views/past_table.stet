@@ -1,7 +1,8 @@
 // The table as it stood at one moment of a finished hand, with every card face up.
 import icons { Icon }
-import ../looking_back/narration { describe_leader, name_of, title_of }
+import ../looking_back/narration { describe_best_slide, describe_leader, describe_slide, name_of, title_of }
 import ../looking_back/scene { Scene }
+import ../looking_back/slides { slide_in }
 import ../looking_back/wagers { Play, play_in }
 import ../rival/characters { Rival }
 import ../rules/layout { Layout, Row, Slot, row_names, slot_at }
@@ -32,7 +33,21 @@ view Story(scene: Scene, rival: Rival) {
   match scene.event {
     :lock_in => <p>"You and {rival.title()} paid the antes, and laid out your cards like this."</p>
     :wager => <p>"The bets are beside each row. Any mark goes by the cards as they then lay."</p>
-    else => {}
+    :slide => {
+      for side in Side.all {
+        <p>
+          "{name_of(side, rival)} "
+          if slide_in(scene, side) is some(slide) {
+            {describe_slide(slide)}
+            if slide.is_secret { " " <mark>"secret"</mark> }
+          } else {
+            "stayed."
+          }
+        </p>
+      }
+      <p class="hindsight">{describe_best_slide(scene)}</p>
+    }
+    :result => {}
   }
 }
 
@@ -77,23 +92,27 @@ view Deed(name: Str, play: Play) {
 }
 
 view Holding(scene: Scene, side: Side, row: Row, rival: Rival) {
-  layout = scene.layout(side)
+  (layout, slide) = (scene.layout(side), slide_in(scene, side))
 
   <div class={if side == :you { "yours" } else { "rivals" }}>
     <div class="slots" class.beaten={scene.event == :result and scene.taker(row) == side.other()}>
-      for column in 0..5 { <PastSlot layout={layout} slot={slot_at(row, column)}/> }
+      for column in 0..5 {
+        slot = slot_at(row, column)
+        <PastSlot layout={layout} slot={slot} has_moved={slide?.from == slot or slide?.to == slot}/>
+      }
     </div>
     <p class="holding" data-owner={name_of(side, rival)}>{layout.strength(row).name()}</p>
   </div>
 }
 
-view PastSlot(layout: Layout, slot: Slot) {
+view PastSlot(layout: Layout, slot: Slot, has_moved: Bool) {
   (content, is_hidden) = (layout.slots[slot], not layout.is_exposed(slot))
   name = content?.name() else "gap"
 
   <div
     class="slot"
     class.was-hidden={is_hidden}
+    class.moved={has_moved}
     role="img"
     aria-label={if is_hidden { "{name}, hidden" } else { name }}
   >
