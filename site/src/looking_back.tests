@@ -1,6 +1,6 @@
 // Opening a look back, and coming back from it.
 import test_tabs { BrowserTab, css, open_tab }
-import ./looking_back/histories { eventful_hand }
+import ./looking_back/histories { crowded_hand, eventful_hand }
 import ./session { storage_key }
 import ./table_helpers { confirm, open_after, open_moment, play_hand, prompt, seen_back, stacks }
 

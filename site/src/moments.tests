@@ -9,10 +9,11 @@ with test_tabs
 
 // Reads one side's cards from their drawings. Those that are marked as hidden are in brackets.
 fn past_rows(tab: BrowserTab, side: Str) -> List<Text> {
-  List.filled_by(3, row => {
-    place = ".look-back .lane:nth-child({row + 1}) .{side}"
-    List.filled_by(5, column => past_card(tab, "{place} .slot:nth-child({column + 1})")).join(" ")
-  })
+  List.filled_by(3, row => past_row(tab, ".look-back .lane:nth-child({row + 1}) .{side}"))
+}
+
+fn past_row(tab: BrowserTab, place: Str) -> Text {
+  List.filled_by(5, column => past_card(tab, "{place} .slot:nth-child({column + 1})")).join(" ")
 }
 
 fn past_card(tab: BrowserTab, slot: Str) -> Text {
@@ -176,4 +177,23 @@ test "among equal choices, staying comes first, and then the leftmost card" {
     "Dex stayed.",
     "Your best choice was to {best}, 6 chips better.",
   ]
+}
+
+test "if your final rows do as well as any split, no other is shown" {
+  tab = open_moment(eventful_hand(), 10)
+  expect seen_back(tab, ".hindsight")
+    == ["Your final rows net +4 for the antes, and no split does better."]
+  expect tab.count(css(".best-split")) == 0
+}
+
+test "a better split is shown with your own cards, and its net beside yours" {
+  tab = open_moment(folded_hand(), 3)
+  expect seen_back(tab, ".hindsight")
+    == ["Your final rows net −6 for the antes, and your best split nets +10."]
+  expect seen_back(tab, "figcaption b") == ["Top +5", "Middle +3", "Bottom +2"]
+
+  rows = List.filled_by(3, row => past_row(tab, ".best-split figure:nth-of-type({row + 1})"))
+  expect rows[0] == "Ah Kh 9h 4h 2h"
+  expect rows.join(" ").words().list().sorted()
+    == past_rows(tab, "yours").join(" ").words().list().sorted()
 }

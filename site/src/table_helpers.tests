@@ -25,10 +25,11 @@ pub fn saved_at(hand: Hand, rival: Str = "prudence") -> Text {
   json.fill(`{"game": {"rival": ?, "hand": ?, "earlier_hands": ?}}`, rival, hand, earlier)
 }
 
-// Opens the page at the end of this history, in the first hand of a match against Dex.
-pub fn open_after(history: History) -> BrowserTab {
+// Opens the page at the end of this history, in the first hand of a match.
+pub fn open_after(history: History, rival: Str = "dex") -> BrowserTab {
   saved = json.fill(
-    `{"game": {"rival": "dex", "hand": ?, "histories": [?, [], [], [], []]}}`,
+    `{"game": {"rival": ?, "hand": ?, "histories": [?, [], [], [], []]}}`,
+    rival,
     history.last(),
     history,
   )

@@ -68,3 +68,19 @@ pub fn tied_hand(rivals_last_card: Str = "5c") -> History {
 
   history
 }
+
+// The pots grow as large as they can, both sides slide in secret, and the last wager has every mark.
+pub fn crowded_hand() -> History {
+  var history = locked_in(
+    "Qs Qd 7c 7d 3s  8c 8s Jd 5c 2h  Ah Kh 9h 4h --",
+    "5d 6s 7s 8d 9c  Tc Ts 4c Kd --  Js 3c 6d Ac Td",
+  )
+  for round in 1..=3 {
+    wager(edit history, [2 * round; 3], [2 * round; 3])
+    if round == 2 { slide(edit history, 9, 14) } else { slide(edit history, none, none) }
+  }
+
+  wager(edit history, [8, 4, 4], [4, 8, 8], rival_calls: [false; 3])
+  slide(edit history, none, none)
+  history
+}

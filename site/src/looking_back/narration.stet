@@ -1,10 +1,11 @@
 // What a look back says about each scene.
 import ../rival/characters { Rival }
-import ../rules/layout { Row, Slot, column_of, row_names, row_of }
+import ../rules/layout { Layout, Row, Slot, column_of, row_names, row_of }
 import ../rules/pots { Side }
-import ../wording { showdown_title }
+import ../wording { showdown_title, signed }
 import ./scene { Scene }
 import ./slides { Slide, best_slide, slide_in }
+import ./splits { net_for_antes }
 
 pub fn name_of(side: Side, rival: Rival) -> Text {
   if side == :you { "You" } else { rival.title() }
@@ -47,4 +48,11 @@ pub fn describe_best_slide(scene: Scene) -> Text {
   from = best.choice else return "Your best choice was to stay, {margin}."
   card = scene.before.sight(:you).own.slots[from] else panic("the gap can't slide")
   "Your best choice was to slide the {card.name()}, {margin}."
+}
+
+pub fn describe_best_split(scene: Scene, better: Layout?) -> Text {
+  rivals = scene.layout(:rival)
+  own = "Your final rows net {signed(net_for_antes(scene.layout(:you), rivals))} for the antes"
+  split = better else return "{own}, and no split does better."
+  "{own}, and your best split nets {signed(net_for_antes(split, rivals))}."
 }

@@ -1,4 +1,4 @@
-.felt { padding-block: 6px }
+.felt { margin: 0 auto; padding-block: 6px }
 .lane { height: auto; min-height: var(--lane-height) }
 .yours { grid-area: yours }
 .rivals { grid-area: rivals }
@@ -26,25 +26,36 @@
 .middle > p { font-size: inherit }
 
 mark {
+  display: inline-block;
   padding: 0 0.3em;
   border-radius: 0.3em;
   color: #2a1e02;
   background: var(--gold);
-  box-decoration-break: clone;
   font-weight: 700;
 }
 
-.story {
-  min-height: 104px;
-  padding: 8px 18px;
-  border-radius: 14px;
-  background: #0a131f;
-  box-shadow: inset 0 0 0 1px var(--line);
+.remarks {
+  display: flex;
+  align-items: center;
+  gap: 16px;
+  min-height: 98px;
+  padding: 6px 18px;
 }
 
-h3 { color: var(--gold); font-size: 1.25rem }
+.remarks, .story, .best-split { border-radius: 14px; background: #0a131f }
+.story { flex: 1 }
+h3 { color: var(--gold); font-size: 1.2rem; line-height: 1.2 }
 .story p { font-size: 0.93rem; line-height: 1.3 }
+.pointer { display: none }
 .hindsight { color: var(--mint) }
+
+.best-split { display: grid; grid-template-columns: repeat(3, auto); gap: 2px 14px }
+.best-split .slot { width: calc(var(--card-width) * 0.5); min-width: 34px }
+h4 { grid-column: 1 / -1; margin: 0; color: var(--gold); font-size: 0.8rem; line-height: 1.1 }
+figure { margin: 0 }
+.cards { display: flex; gap: 3px }
+figcaption { width: 0; min-width: 100%; margin: 2px 0 0; color: var(--soft); font-size: 0.78rem; line-height: 1.15 }
+figcaption b { color: var(--cream) }
 
 @media (width < 860px) {
   .stacks { grid-template-columns: auto 1fr auto; font-size: 0.8rem }
@@ -52,7 +63,16 @@ h3 { color: var(--gold); font-size: 1.25rem }
   .middle { padding-inline: 6px 0; font-size: 0.8rem }
 
   /* What happened goes first, where it needn't be scrolled to. */
+  .remarks { display: contents }
   .story { order: -1; min-height: 122px; padding: 6px 10px }
   h3 { font-size: 1.1rem }
   .story p { font-size: 0.8rem }
+  .pointer { display: block }
+
+  .best-split { grid-template-columns: 1fr; gap: 6px; padding: 8px var(--inset) }
+  .best-split .slot { width: var(--card-width); min-width: 0 }
+  h4 { font-size: 1rem }
+  figure { display: flex; align-items: center; gap: 10px }
+  figcaption { flex: 1; min-width: 0; font-size: 0.8rem }
+  figcaption b { display: block }
 }

@@ -1,18 +1,24 @@
 // The table as it stood at one moment of a finished hand, with every card face up.
 import icons { Icon }
-import ../looking_back/narration { describe_best_slide, describe_leader, describe_slide, name_of, title_of }
+import ../looking_back/narration { describe_best_slide, describe_best_split, describe_leader, describe_slide, name_of, title_of }
 import ../looking_back/scene { Scene }
 import ../looking_back/slides { slide_in }
+import ../looking_back/splits { ante_gain, better_split }
 import ../looking_back/wagers { Play, play_in }
 import ../rival/characters { Rival }
-import ../rules/layout { Layout, Row, Slot, row_names, slot_at }
+import ../rules/cards { Card }
+import ../rules/layout { Layout, Row, row_names, slot_at }
 import ../rules/pots { Side }
+import ../wording { signed }
 import ./playing_card { CardFace, GapMark }
 import ./pot { PotTotal }
 import ./seats { Stack }
 import ./wager { Verdict }
 
 pub view PastTable(scene: Scene, rival: Rival) {
+  live better =
+    if scene.event == :result { better_split(scene.layout(:you), scene.layout(:rival)) } else { none }
+
   <div class="felt">
     <div class="stacks">
       <Stack name="You" chips={scene.stack(:you)}/>
@@ -22,17 +28,20 @@ pub view PastTable(scene: Scene, rival: Rival) {
     <div class="lanes">
       for row in 0..3 { <Lane scene={scene} row={row} rival={rival}/> }
     </div>
-    <div class="story" role="status">
-      <h3>{title_of(scene)}</h3>
-      <Story scene={scene} rival={rival}/>
+    <div class="remarks">
+      <div class="story" role="status">
+        <h3>{title_of(scene)}</h3>
+        <Story scene={scene} better={@better} rival={rival}/>
+      </div>
+      if @better is some(split) { <BestSplit split={split} rivals={scene.layout(:rival)}/> }
     </div>
   </div>
 }
 
-view Story(scene: Scene, rival: Rival) {
+view Story(scene: Scene, better: Layout?, rival: Rival) {
   match scene.event {
     :lock_in => <p>"You and {rival.title()} paid the antes, and laid out your cards like this."</p>
-    :wager => <p>"The bets are beside each row. Any mark goes by the cards as they then lay."</p>
+    :wager => <p>"Each open row has both bets, and any call or fold. A mark goes by the cards as they then lay."</p>
     :slide => {
       for side in Side.all {
         <p>
@@ -47,8 +56,28 @@ view Story(scene: Scene, rival: Rival) {
       }
       <p class="hindsight">{describe_best_slide(scene)}</p>
     }
-    :result => {}
+    :result => {
+      <p class="hindsight">{describe_best_split(scene, better)}</p>
+      if better is not none { <p class="pointer">"That split is below the three rows."</p> }
+    }
   }
+}
+
+view BestSplit(split: Layout, rivals: Layout) {
+  <section class="best-split" aria-label="Your best split">
+    <h4>"Your best split"</h4>
+    for row in 0..3 {
+      <figure>
+        <div class="cards">
+          for column in 0..5 { <PastSlot content={split.slots[slot_at(row, column)]}/> }
+        </div>
+        <figcaption>
+          <b>"{row_names[row]} {signed(ante_gain(row, split, rivals))}"</b>
+          " {split.strength(row).name()}"
+        </figcaption>
+      </figure>
+    }
+  </section>
 }
 
 view Lane(scene: Scene, row: Row, rival: Rival) {
@@ -98,15 +127,14 @@ view Holding(scene: Scene, side: Side, row: Row, rival: Rival) {
     <div class="slots" class.beaten={scene.event == :result and scene.taker(row) == side.other()}>
       for column in 0..5 {
         slot = slot_at(row, column)
-        <PastSlot layout={layout} slot={slot} has_moved={slide?.from == slot or slide?.to == slot}/>
+        <PastSlot content={layout.slots[slot]} is_hidden={not layout.is_exposed(slot)} has_moved={slide?.from == slot or slide?.to == slot}/>
       }
     </div>
     <p class="holding" data-owner={name_of(side, rival)}>{layout.strength(row).name()}</p>
   </div>
 }
 
-view PastSlot(layout: Layout, slot: Slot, has_moved: Bool) {
-  (content, is_hidden) = (layout.slots[slot], not layout.is_exposed(slot))
+view PastSlot(content: Card?, is_hidden: Bool = false, has_moved: Bool = false) {
   name = content?.name() else "gap"
 
   <div
