@@ -39,6 +39,16 @@ test "reading the rules keeps your bets, and keys don't play the game behind the
   expect tab.is_visible("Bet 4")
 }
 
+test "the rules and the keys describe a look back" {
+  tab = open_tab("/")
+  tab.click("Rules")
+  expect tab.texts(css("dialog h3")).has("Look back")
+  tab.click("Keys")
+  for words in ["In a look back", "Go to the previous moment", "Go to the next moment"] {
+    expect tab.is_visible(words)
+  }
+}
+
 test "the number keys go round each row's bets" {
   tab = open_at(checked_to(3, hand_of()))
   for key in ["1", "1", "2", "3", "3", "3"] { tab.press(key) }

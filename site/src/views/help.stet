@@ -8,6 +8,7 @@ import ../rules/cards { parse_cards }
 import ../rules/pots { antes }
 import ../rules/ranking { Category }
 import ./commands
+import ./look_back
 import ./playing_card { CardFace, GapMark }
 
 pub table Topic | title: Str {
@@ -45,6 +46,9 @@ pub view Help() {
         :keys => {
           <shortcuts.Sheet commands={commands.all}/>
           <p>"Tab moves among your cards and the buttons, and Enter chooses one."</p>
+          <h3>"In a look back"</h3>
+          <shortcuts.Sheet commands={look_back.keys}/>
+          <p>"The game's keys do nothing until you return."</p>
         }
       }
     </tabs.Panel>
@@ -81,6 +85,21 @@ view Rules() {
   <p>
     "When the fifth column turns, the better hand in each row takes its pot, and a tie splits it. A "
     "match ends after {hands_in_match} hands, or when someone can't pay the antes."
+  </p>
+  <h3>"Look back"</h3>
+  <p>
+    "Until you leave a match or start another, you can look back at any finished hand: from its "
+    "showdown, its figure in the hand counter, or its line in the summary. Step through the lock-in, "
+    "each wager, each slide and the result, with every card face up. Those that were hidden are marked."
+  </p>
+  <p>
+    "Going by the cards as they then lay, a bet on the weaker row is marked “from behind”, and a fold "
+    "of the stronger “folded the better hand”. A slide into a hidden gap is marked “secret”."
+  </p>
+  <p>
+    "Each slide gives your best choice in hindsight, which nets most if the open rows are compared "
+    "just after your rival's slide. The result gives your best split, which nets most against your "
+    "rival's final rows, for the antes alone and ignoring folds."
   </p>
   <h3>"A trick to try"</h3>
   <p>
