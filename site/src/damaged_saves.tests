@@ -1,8 +1,9 @@
 // A save may have been written by another version of the page, or by hand.
 import test_tabs { css, open_blank_tab }
+import ./looking_back/histories { folded_hand }
 import ./rules/samples { checked_to, hand_of }
 import ./session { storage_key }
-import ./table_helpers { saved_at }
+import ./table_helpers { confirm, open_after, saved_at }
 
 with test_tabs
 
@@ -46,4 +47,16 @@ test "whatever is wrong with a saved match, it's loaded or you're told, and your
 
     expect tab.texts(css("article small"))[2] == "Won 3, lost 2, drawn 1"
   }
+}
+
+test "a match isn't loaded if a history doesn't end with the chips that were paid" {
+  tab = open_after(folded_hand())
+  tab.click("Mute")
+  if each(true, false) { confirm(tab, "Deal hand 2") }
+  saved = tab.stored(:local, storage_key) else panic("the match wasn't saved")
+  (match_so_far, some(histories)) = saved.cut_text(`"histories"`) else panic("it has no histories")
+  damaged = histories.replace(`"folded_by":"you"`, `"folded_by":"rival"`)
+  tab.store(:local, storage_key, "{match_so_far}\"histories\"{damaged}")
+  tab.reload()
+  expect tab.count(css(".alert")) == 1 and tab.is_visible("Play Dex")
 }

@@ -1,8 +1,9 @@
 // In a narrow window the bar stays at the bottom, over the table. Zooming in makes a window narrow.
 import test_tabs { BrowserTab, css }
+import ./looking_back/histories { crowded_hand }
 import ./rules/hand { Phase }
-import ./rules/samples { hand_in }
-import ./table_helpers { drawn_rows, open_at }
+import ./rules/samples { checked_to, hand_in, hand_of }
+import ./table_helpers { confirm, drawn_rows, open_after, open_at }
 
 with test_tabs
 
@@ -16,6 +17,21 @@ fn open_small(phase: Phase) -> BrowserTab {
 test "Tab reaches every control on the table, and the bar never hides the one with the focus" {
   set_time_limit(120s)
   tab = open_small(each(Phase.arranging, Phase.betting, Phase.answering, Phase.sliding))
+  expect_focus_clear_of_bar(tab)
+}
+
+test "nor does it when a notice has made it taller" {
+  set_time_limit(120s)
+  var hand = checked_to(3, hand_of(rivals: "2s 3c 7h 3d Js  2d -- 4d 5d 6d  Qs Qc 5s 8c Qd"))
+  hand.bet([0; 3], [0; 3])
+  tab = open_at(hand)
+  tab.resize(320, 568)
+  confirm(tab, "Stay and expose column 4")
+  expect tab.count(css(".notice")) == 1
+  expect_focus_clear_of_bar(tab)
+}
+
+fn expect_focus_clear_of_bar(tab: BrowserTab) {
   tab.focus("Leave")
   for _ in 0..tab.count(css(".lane button:enabled")) {
     tab.press("tab")
@@ -39,4 +55,27 @@ test "wherever on the bar a card is let go, it moves nothing" {
   }
 
   expect drawn_rows(tab) == before
+}
+
+test "a look back's cards are as large as the table's, and its words stay in their lanes" {
+  set_time_limit(120s)
+  tab = open_after(crowded_hand(), rival: "prudence")
+  (width, height) = each((320, 568), (390, 640), (860, 600))
+  tab.resize(width, height)
+  card = tab.bounding_box(css("#slot-0"))
+  tab.click("Look back")
+  for _ in 0..10 {
+    expect not tab.overflows_horizontally(css(".look-back"))
+    expect tab.bounding_boxes(css(".look-back .lane .slot")).all(slot => slot.width == card.width)
+    lanes = tab.bounding_boxes(css(".look-back .lane"))
+    cards = tab.bounding_boxes(css(".look-back .slots"))
+    for words in tab.bounding_boxes(css(".look-back .middle > p")) {
+      expect lanes.any(lane => lane.y <= words.y and words.y + words.height <= lane.y + lane.height)
+      expect not cards.any(row => row.overlaps(words))
+    }
+
+    tab.press("right")
+  }
+
+  expect tab.count(css(".best-split .slot")) == 15
 }
