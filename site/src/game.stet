@@ -28,11 +28,14 @@ pub type Game {
   claim @hand.pots.your_start == starting_chips + @earlier_hands.sum(total_gain)
   // The rival answers within your step, so the next move is always yours.
   claim not @hand.is_waiting_for(:rival)
-  // An earlier hand's history ends with the chips that were paid.
-  // allow(slow-guard): there are at most four earlier hands.
-  claim every i, outcomes in @earlier_hands {
-    ends_with(@histories[i], outcomes, starting_chips + @earlier_hands[..i].sum(total_gain))
+  // A history is played for the chips that the hands before it left, and ends with what was paid.
+  // allow(slow-guard): there are at most five hands.
+  claim every i in 0..=@earlier_hands.size {
+    if @histories[i].last() is some(last) {
+      last.pots.your_start == starting_chips + @earlier_hands[..i].sum(total_gain)
+    }
   }
+  claim every i in 0..@earlier_hands.size { ends_with(@histories[i], @earlier_hands[i]) }
   claim leads_to(@histories[@earlier_hands.size], @hand)
   claim every i in @earlier_hands.size + 1..hands_in_match { @histories[i].is_empty() }
 
@@ -110,13 +113,16 @@ pub fn Game.results(self) -> List<[Outcome; 3]> {
 pub fn Game.history(self, number: Int) -> History? {
   spec finished = @earlier_hands.size + if @hand.phase == :showdown { 1 } else { 0 }
   claim (result is not none) == (1 <= number <= finished and @histories[number - 1].size > 0)
+  claim if result is some(history) { history == @histories[number - 1] }
+
+  // It ends at a showdown, with the outcomes and the chips that the match counts for that hand.
   claim if result is some(history) {
-    history == @histories[number - 1]
-      and ends_with(
-        history,
-        @results()[number - 1],
-        starting_chips + @earlier_hands[..number - 1].sum(total_gain),
-      )
+    history.last() is some(last)
+      and last.outcomes() == @results()[number - 1]
+      and last.stack(:you)
+        == starting_chips
+          + @earlier_hands[..number - 1].sum(total_gain)
+          + total_gain(@results()[number - 1])
   }
 
   if not (1 <= number <= @results().size) or @histories[number - 1].is_empty() { return none }

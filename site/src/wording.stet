@@ -112,7 +112,13 @@ fn showdown_prompt(game: Game) -> Prompt {
 pub fn showdown_title(hand: Hand) -> Text {
   gain = total_gain(hand.outcomes() else panic("a showdown has outcomes"))
   chips = gain.abs().with_noun("chip", "chips")
-  if gain > 0 { "You win {chips}" } else if gain < 0 { "You lose {chips}" } else { "You break even" }
+  if gain > 0 {
+    "You win {chips}"
+  } else if gain < 0 {
+    "You lose {chips}"
+  } else {
+    "You break even"
+  }
 }
 
 // The row that lent the card is still a secret.

@@ -69,7 +69,8 @@ pub fn tied_hand(rivals_last_card: Str = "5c") -> History {
   history
 }
 
-// The pots grow as large as they can, both sides slide in secret, and the last wager has every mark.
+// The pots grow as large as they can, both sides slide in secret, and the last wager has every
+// mark.
 pub fn crowded_hand() -> History {
   var history = locked_in(
     "Qs Qd 7c 7d 3s  8c 8s Jd 5c 2h  Ah Kh 9h 4h --",

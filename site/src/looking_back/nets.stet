@@ -1,4 +1,4 @@
-// What it means for a row to net chips. The claims about hindsight use this, and the code doesn't.
+// What a row scores, and what it nets. A look back's claims use this, and its code doesn't.
 import ../rules/cards { Card }
 import ../rules/layout { Row }
 import ../rules/ranking { strength_of }

@@ -3,6 +3,7 @@ import ../rules/hand { Hand }
 import ../rules/history { History }
 import ../rules/layout { Layout, Row }
 import ../rules/pots { Side }
+import ./nets { score_in }
 
 pub type Event = lock_in | wager | slide | result
 
@@ -56,7 +57,7 @@ pub fn Scene.stack(self, side: Side) -> Int {
 }
 
 pub spec fn Scene.is_stronger(self, side: Side, row: Row) -> Bool {
-  @layout(side).strength(row).score() > @layout(side.other()).strength(row).score()
+  score_in(@layout(side).slots, row) > score_in(@layout(side.other()).slots, row)
 }
 
 // Whose cards are the better in a row, even if it has been folded.

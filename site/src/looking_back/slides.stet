@@ -47,11 +47,23 @@ pub fn best_slide(scene: Scene) -> Hindsight {
 
   // Only a choice that nets more replaces an earlier one, so they're tried in order of preference.
   made = slide_in(scene, :you)?.from
+  prove made == done
   (layout, your_net) = (scene.before.sight(:you).own, net_after(scene, made))
   var best = Hindsight { choice: made, better_by: 0 }
   staying = net_after(scene, none) - your_net
   if staying > 0 { best = Hindsight { choice: none, better_by: staying } }
   for from in 0..15 {
+    invariant if is_legal_slide(yours, done) {
+      is_legal_slide(yours, best.choice)
+        and best.better_by == slide_net(scene, best.choice) - slide_net(scene, done)
+        and place_among_equals(best.choice, done) < 2 + from
+        and is_preferred(best.choice, done, done, scene)
+        and is_preferred(best.choice, none, done, scene)
+        and every tried in 0..from {
+          if is_legal_slide(yours, tried) { is_preferred(best.choice, tried, done, scene) }
+        }
+    }
+
     if not layout.can_slide(from) { continue }
     better_by = net_after(scene, from) - your_net
     if better_by > best.better_by { best = Hindsight { choice: from, better_by } }

@@ -2,8 +2,10 @@
 import ../rules/cards { Card }
 import ../rules/layout { Layout, Row, Slots, is_reordering }
 import ../rules/pots { antes }
-import ../rules/ranking { strength_of }
-import ./nets { row_net }
+import ../rules/ranking { order_is_ignored, row_has_a_strength, strength_of }
+import ./nets { row_net, score_in }
+
+part split_lemmas
 
 // What a split nets for the antes alone, whoever folded.
 spec fn split_net(yours: Slots, rivals: Slots) -> Int {
@@ -41,9 +43,30 @@ pub fn better_split(yours: Layout, rivals: Layout) -> Layout? {
   held = yours.slots.sorted_by(content => -(content?.rank else 0))
   scores = List.filled_by(whole_hand + 1, group => score_of(group, held))
   to_beat = [rivals.strength(0).score(), rivals.strength(1).score(), rivals.strength(2).score()]
-  (top, middle) = try best_groups(scores, to_beat, net_for_antes(yours, rivals))
+  least = net_for_antes(yours, rivals)
+  best = best_groups(scores, to_beat, least)
+  prove is_search_of(yours, rivals, held, scores, to_beat)
+  prove every other: Slots {
+    if is_reordering(other, yours.slots) {
+      split_net(other, rivals.slots) <= net_found(best, least, scores, to_beat)
+    }
+  } by {
+    search_covers(
+      other,
+      yours,
+      rivals,
+      held,
+      scores,
+      to_beat,
+      net_found(best, least, scores, to_beat),
+    )
+  }
+
+  (top, middle) = try best
   rows = members(top, held) + members(middle, held) + members(whole_hand - top - middle, held)
-  Layout.of(as_slots(rows)) else panic("the rows share a card")
+  split = Layout.of(as_slots(rows)) else panic("the rows share a card")
+  proof groups_are_laid_out(split, top, middle, yours, rivals, held, scores, to_beat)
+  split
 }
 
 // A group has a bit for each of your fourteen cards and your gap. A row is a group of five.
@@ -58,9 +81,12 @@ fn is_in(group: Group, place: Int) -> Bool {
 
 fn members(group: Group, held: [Card?]) -> List<Card?> {
   require held.size == 15
+  claim result == picked(group, held)
 
   var found = List<Card?>()
   for place, content in held {
+    invariant found == picked(group, held[..place])
+
     if is_in(group, place) { found.push(content) }
   }
 
@@ -70,6 +96,7 @@ fn members(group: Group, held: [Card?]) -> List<Card?> {
 // This is none for a group that isn't a row.
 fn score_of(group: Group, held: [Card?]) -> Int? {
   require held.size == 15
+  claim result == group_score(group, held)
 
   row = members(group, held)
   if row.size == 5 { strength_of(row.filter_map(content => content)).score() } else { none }
@@ -78,13 +105,31 @@ fn score_of(group: Group, held: [Card?]) -> Int? {
 // Tries all 756,756 splits, and gives the top and middle of the best, if it nets more than `least`.
 fn best_groups(scores: [Int?], to_beat: [Int; 3], least: Int) -> (Group, Group)? {
   require scores.size == whole_hand + 1
+  claim if result is some((top, middle)) {
+    is_split(top, middle, scores) and groups_net(top, middle, scores, to_beat) > least
+  }
+
+  claim nets_at_most(net_found(result, least, scores, to_beat), scores, to_beat)
 
   rows =
     List.filled_by(whole_hand + 1, group => Group(group)).filter(group => scores[group] is not none)
 
   var best: (Group, Group)? = none, most = least
-  for top in rows {
-    for middle in rows {
+  prove every group: Group {
+    if scores[group] is not none { rows.has(group) }
+  }
+
+  for i, top in rows {
+    invariant is_found(best, most, least, scores, to_beat)
+    invariant every a in rows[..i] {
+      every b in rows { is_at_most(a, b, most, scores, to_beat) }
+    }
+
+    spec so_far = most
+    for j, middle in rows {
+      invariant is_found(best, most, least, scores, to_beat) and most >= so_far
+      invariant every b in rows[..j] { is_at_most(top, b, most, scores, to_beat) }
+
       if (top & middle) != 0 { continue }
       net = net_of(top, middle, scores, to_beat)
       if net > most { (best, most) = ((top, middle), net) }
@@ -95,6 +140,9 @@ fn best_groups(scores: [Int?], to_beat: [Int; 3], least: Int) -> (Group, Group)?
 }
 
 fn net_of(top: Group, middle: Group, scores: [Int?], to_beat: [Int; 3]) -> Int {
+  require scores.size == whole_hand + 1 and (top & middle) == 0
+  claim is_split(top, middle, scores) and result == groups_net(top, middle, scores, to_beat)
+
   (some(a), some(b), some(c)) = (scores[top], scores[middle], scores[whole_hand - top - middle])
     else panic("two rows leave a third")
   gain(0, a, to_beat[0]) + gain(1, b, to_beat[1]) + gain(2, c, to_beat[2])
@@ -102,6 +150,7 @@ fn net_of(top: Group, middle: Group, scores: [Int?], to_beat: [Int; 3]) -> Int {
 
 fn as_slots(contents: [Card?]) -> Slots {
   require contents.size == 15
+  claim every slot in 0..15 { result[slot] == contents[slot] }
 
   var slots: Slots = [none; 15]
   for slot, content in contents { slots[slot] = content }

@@ -268,6 +268,7 @@ spec fn Hand.is_settled_by(self, outcome: Outcome, row: Row) -> Bool {
 
 // This is none until the showdown, since it would give away hidden cards.
 pub fn Hand.outcomes(self) -> [Outcome; 3]? {
+  claim never panics
   claim (result is none) == (@phase != :showdown)
   claim if result is some(outcomes) {
     every row in 0..3 { @is_settled_by(outcomes[row], row) }

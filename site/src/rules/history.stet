@@ -32,8 +32,7 @@ pub fn leads_to(history: History, hand: Hand) -> Bool {
   hand.phase != :arranging and (hand.phase == :answering or last == hand)
 }
 
-// The history ends at a showdown with these outcomes, in a hand that you began with these chips.
-pub fn ends_with(history: History, outcomes: [Outcome; 3], your_start: Int) -> Bool {
+pub fn ends_with(history: History, outcomes: [Outcome; 3]) -> Bool {
   last = history.last() else return true
-  last.outcomes() == outcomes and last.pots.your_start == your_start
+  last.outcomes() == outcomes
 }

@@ -62,6 +62,12 @@ pub proof fn gap_is_below_any_card(four: [Card], five: [Card], fifth: Card) {
   higher_line_wins(after, before)
 }
 
+// Any row can be ranked, so a proof may speak of one that the code never ranked.
+pub proof fn row_has_a_strength(cards: [Card]) {
+  require cards.size <= 5
+  claim strength_of(cards) returns _
+}
+
 // A row is as strong in one order as in any other.
 pub proof fn order_is_ignored(a: [Card], b: [Card]) {
   require a.size <= 5 and is_permutation(a, b)

@@ -12,7 +12,11 @@ data Finished { number: Int, history: History? }
 
 var chosen: Finished? = none
 
-pub fn open(game: Game, number: Int) { @chosen = Finished { number, history: game.history(number) } }
+pub fn open(game: Game, number: Int) {
+  claim never uses Storage.set
+
+  @chosen = Finished { number, history: game.history(number) }
+}
 
 fn close() { @chosen = none }
 
@@ -23,7 +27,7 @@ fn Finished.is_in(self, game: Game) -> Bool {
 
 pub type Shortcut = previous | next | close
 
-pub const keys: List<Command<Shortcut>> = [
+pub live keys: List<Command<Shortcut>> = [
   Command { id: :previous, label: "Go to the previous moment", keys: "left" },
   Command { id: :next, label: "Go to the next moment", keys: "right" },
   Command { id: :close, label: "Return to where you were", keys: "escape" },
@@ -31,6 +35,7 @@ pub const keys: List<Command<Shortcut>> = [
 
 pub view LookBack(game: Game) {
   hand = @chosen else return
+
   if not hand.is_in(game) { return }
 
   if hand.history is some(history) {
@@ -45,6 +50,9 @@ pub view LookBack(game: Game) {
 }
 
 view Moments(number: Int, history: History, rival: Rival) {
+  // Looking back changes neither the match nor your record.
+  claim never uses Storage.set
+
   var position = 0
   var listener = shortcuts.Listener()
   live scenes = scenes_of(history)
@@ -54,7 +62,7 @@ view Moments(number: Int, history: History, rival: Rival) {
   }
 
   fn press(key: KeyEvent) {
-    shortcut = @listener.press(key, keys) else return
+    shortcut = @listener.press(key, @keys) else return
     if key.repeat { return }
     match shortcut {
       :previous => step(-1)
@@ -84,7 +92,9 @@ view Moments(number: Int, history: History, rival: Rival) {
       >
         <span>"Next"</span><Icon name={icons.arrow_right}/>
       </button>
-      <button aria-label="Close" on.click={close()}><Icon name={icons.x}/><span>"Close"</span></button>
+      <button aria-label="Close" on.click={close()}>
+        <Icon name={icons.x}/><span>"Close"</span>
+      </button>
     </div>
     <PastTable scene={@scenes[@position]} rival={rival}/>
   </dialog.Dialog>

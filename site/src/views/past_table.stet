@@ -1,6 +1,8 @@
 // The table as it stood at one moment of a finished hand, with every card face up.
 import icons { Icon }
-import ../looking_back/narration { describe_best_slide, describe_best_split, describe_leader, describe_slide, name_of, title_of }
+import ../looking_back/narration {
+  describe_best_slide, describe_best_split, describe_leader, describe_slide, name_of, title_of,
+}
 import ../looking_back/scene { Scene }
 import ../looking_back/slides { slide_in }
 import ../looking_back/splits { ante_gain, better_split }
@@ -16,8 +18,11 @@ import ./seats { Stack }
 import ./wager { Verdict }
 
 pub view PastTable(scene: Scene, rival: Rival) {
-  live better =
-    if scene.event == :result { better_split(scene.layout(:you), scene.layout(:rival)) } else { none }
+  live better = if scene.event == :result {
+    better_split(scene.layout(:you), scene.layout(:rival))
+  } else {
+    none
+  }
 
   <div class="felt">
     <div class="stacks">
@@ -41,7 +46,9 @@ pub view PastTable(scene: Scene, rival: Rival) {
 view Story(scene: Scene, better: Layout?, rival: Rival) {
   match scene.event {
     :lock_in => <p>"You and {rival.title()} paid the antes, and laid out your cards like this."</p>
-    :wager => <p>"Each open row has both bets, and any call or fold. A mark goes by the cards as they then lay."</p>
+    :wager => <p>
+      "Each open row has both bets, and any call or fold. A mark goes by the cards as they then lay."
+    </p>
     :slide => {
       for side in Side.all {
         <p>
@@ -115,7 +122,11 @@ view Deed(name: Str, play: Play) {
     if play.mark == :from_behind { " " <mark>"from behind"</mark> }
     if play.answer is some(answer) {
       ", then "
-      if play.mark == :folded_better { <mark>"folded the better hand"</mark> } else { {answer.name} }
+      if play.mark == :folded_better {
+        <mark>"folded the better hand"</mark>
+      } else {
+        {answer.name}
+      }
     }
   </p>
 }
@@ -127,7 +138,11 @@ view Holding(scene: Scene, side: Side, row: Row, rival: Rival) {
     <div class="slots" class.beaten={scene.event == :result and scene.taker(row) == side.other()}>
       for column in 0..5 {
         slot = slot_at(row, column)
-        <PastSlot content={layout.slots[slot]} is_hidden={not layout.is_exposed(slot)} has_moved={slide?.from == slot or slide?.to == slot}/>
+        <PastSlot
+          content={layout.slots[slot]}
+          is_hidden={not layout.is_exposed(slot)}
+          has_moved={slide?.from == slot or slide?.to == slot}
+        />
       }
     </div>
     <p class="holding" data-owner={name_of(side, rival)}>{layout.strength(row).name()}</p>
