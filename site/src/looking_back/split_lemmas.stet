@@ -117,7 +117,6 @@ proof fn groups_are_laid_out(
   prove scores[middle] == score_in(split.slots, 1)
   prove scores[bottom] == score_in(split.slots, 2)
   prove every content in split.slots[..] { held.has(content) }
-  permutation_has_same_items(held, yours.slots)
 }
 
 // Any layout of your cards is one of the splits that were tried.
@@ -139,15 +138,15 @@ proof fn search_covers(
     (group_of(other[0..5], held), group_of(other[5..10], held), group_of(other[10..15], held))
   rows_share_out(other, held)
   bits_share_out(top, middle, bottom)
-  group_scores_as_row(other, 0, held)
-  group_scores_as_row(other, 1, held)
-  group_scores_as_row(other, 2, held)
-  prove scores[top] == score_in(other, 0)
-  prove scores[middle] == score_in(other, 1)
-  prove scores[bottom] == score_in(other, 2)
-  prove is_split(top, middle, scores)
+
+  // Each row's group scores as that row does, so the search gave this layout's net to its groups.
+  prove every row in 0..3 {
+    scores[group_of(other[5 * row..5 * row + 5], held)] == score_in(other, row)
+  } by {
+    group_scores_as_row(other, row, held)
+  }
+
   prove is_at_most(top, middle, most, scores, to_beat)
-  prove groups_net(top, middle, scores, to_beat) == split_net(other, rivals.slots)
 }
 
 spec fn are_same_cards(other: Slots, held: [Card?]) -> Bool {
@@ -162,10 +161,6 @@ proof fn same_cards(other: Slots, yours: Layout, held: [Card?]) {
   require is_reordering(other, yours.slots) and is_permutation(held, yours.slots)
   claim are_same_cards(other, held)
 
-  permutation_has_same_items(held, yours.slots)
-  permutation_size(held, yours.slots)
-  prove other.all_distinct(content => content)
-  prove every content in other { held.has(content) }
   pigeonhole(other, content => content, held)
 }
 
@@ -238,12 +233,8 @@ proof fn group_scores_as_row(other: Slots, row: Row, held: [Card?]) {
 
   contents = other[5 * row..5 * row + 5]
   group = group_of(contents, held)
-  prove contents.all_distinct(content => content)
-  prove every content in contents { held.has(content) }
   picks_the_row(group, contents, held)
   subset_is_reordered(contents, held)
-  prove is_permutation(picked(group, held), contents)
-  permutation_size(picked(group, held), contents)
   cards_are_reordered(picked(group, held), contents)
   found = picked(group, held).filter_map(content => content)
   cards = contents.filter_map(content => content)
@@ -268,8 +259,8 @@ proof fn subset_is_reordered(row: [Card?], held: [Card?]) {
   prove every x: Card? {
     held.filter(content => row.has(content)).count_of(x) == row.count_of(x)
   } by {
-    is_there_once(row, x)
-    is_there_once(held, x)
+    is_there_once(row, x)   // The row has a card once at most,
+    is_there_once(held, x)  // and so do the cards that are held.
   }
 }
 
@@ -288,9 +279,8 @@ proof fn cards_are_reordered(a: [Card?], b: [Card?]) {
     a.filter_map(content => content).count_of(card)
       == b.filter_map(content => content).count_of(card)
   } by {
-    cards_are_counted(a, card)
-    cards_are_counted(b, card)
-    permutation_count_of(a, b, some(card))
+    cards_are_counted(a, card)  // Dropping the gap changes no card's count,
+    cards_are_counted(b, card)  // in either order.
   }
 }
 

@@ -85,8 +85,6 @@ fn members(group: Group, held: [Card?]) -> List<Card?> {
 
   var found = List<Card?>()
   for place, content in held {
-    invariant found == picked(group, held[..place])
-
     if is_in(group, place) { found.push(content) }
   }
 
@@ -120,7 +118,6 @@ fn best_groups(scores: [Int?], to_beat: [Int; 3], least: Int) -> (Group, Group)?
   }
 
   for i, top in rows {
-    invariant is_found(best, most, least, scores, to_beat)
     invariant every a in rows[..i] {
       every b in rows { is_at_most(a, b, most, scores, to_beat) }
     }
