@@ -1,4 +1,7 @@
 import random
+import ./looking_back/scene { Scene, scenes_of }
+import ./looking_back/slides { slide_in }
+import ./looking_back/wagers { play_in }
 import ./rival/splitting { tidy_slots }
 import ./rules/samples { checked_to, hand_of }
 
@@ -94,4 +97,50 @@ test "a hand that was locked in with no history never gets part of one" {
   var game = Game { rival: :dex, hand: checked_to(1, hand_of()) }, rng = random.new(1)
   while game.hand.phase != :showdown { game.play(careless_step(game, edit rng), 0) }
   expect game.history(1) is none
+}
+
+test "doing what each look back says was done plays the same match, for the same chips" {
+  set_time_limit(120s)
+  game = play_match(each(Rival.prudence, Rival.dex, Rival.odile), each(0..4))
+  var chips = 100
+  for number in 1..=game.hand_number() {
+    scenes = scenes_of(game.history(number) else panic("a finished hand has a history"))
+    var hand = Hand(face_down(scenes[0], :you), face_down(scenes[0], :rival), pots.Pots(chips))
+    for scene in scenes {
+      act_out(scene, edit hand)
+      expect hand == scene.after
+    }
+
+    chips = scenes[scenes.size - 1].stack(:you)
+  }
+
+  expect chips == game.stack(:you)
+}
+
+fn face_down(scene: Scene, side: Side) -> layout.Layout {
+  layout.Layout.of(scene.layout(side).slots) else panic("it isn't a layout")
+}
+
+fn act_out(scene: Scene, edit hand: Hand) {
+  match scene.event {
+    :lock_in => hand.lock_in()
+    :wager => {
+      (yours, rivals) = (plays_by(:you, scene), plays_by(:rival, scene))
+      hand.bet(yours.0, rivals.0)
+      if hand.is_waiting_for(:rival) { hand.answer(:rival, rivals.1) }
+      if hand.is_waiting_for(:you) { hand.answer(:you, yours.1) }
+    }
+    :slide => hand.slide(slide_in(scene, :you)?.from, slide_in(scene, :rival)?.from)
+    :result => {}
+  }
+}
+
+fn plays_by(side: Side, scene: Scene) -> (Bets, Calls) {
+  var bets: Bets = [0; 3], calls: Calls = [false; 3]
+  for row in 0..3 {
+    play = play_in(scene, side, row) else continue
+    (bets[row], calls[row]) = (play.bet, play.answer == :called)
+  }
+
+  (bets, calls)
 }
