@@ -1,8 +1,11 @@
 // Opening a look back, and coming back from it.
 import test_tabs { BrowserTab, css, open_tab }
-import ./looking_back/histories { crowded_hand, eventful_hand }
+import ./looking_back/histories { eventful_hand }
+import ./rules/samples { checked_to, hand_of }
 import ./session { storage_key }
-import ./table_helpers { confirm, open_after, open_moment, play_hand, prompt, seen_back, stacks }
+import ./table_helpers {
+  confirm, open_after, open_at, open_moment, play_hand, prompt, seen_back, stacks,
+}
 
 with test_tabs
 
@@ -114,4 +117,19 @@ test "a move in another tab leaves a look back open, but a new match closes it f
   expect tab.count(css("dialog")) == 0
   tab.press("n")
   expect prompt(tab)[0] == "Split your fourteen cards"
+}
+
+test "the whole of a line in the summary opens its hand" {
+  set_time_limit(120s)
+  var hand = checked_to(1, hand_of(your_chips: 187))
+  hand.bet([1; 3], [0; 3])
+  hand.answer(:rival, [false; 3])
+  tab = open_at(hand)
+  confirm(tab, "Finish the match")
+  total = tab.bounding_box(css("td:last-child", text: "+87"))
+  dialog = tab.bounding_box(css("dialog"))
+  tab.point_at(css("dialog"), total.x - dialog.x + 10.0, total.y - dialog.y + 10.0)
+  tab.pointer_down()
+  tab.pointer_up()
+  expect tab.is_visible("Hand 1 has no look back")
 }

@@ -29,6 +29,7 @@
 .bar h2 { margin: 0 auto 0 0; font-size: 1.3rem; white-space: nowrap }
 small { margin-left: 0.4em; color: var(--soft); font: 400 0.9rem var(--font-sans) }
 button { min-width: 44px; min-height: 42px }
+.no-look-back p { margin-block: 6px 14px }
 [aria-disabled="true"] { opacity: 0.45; cursor: default }
 
 @media (width < 620px) {

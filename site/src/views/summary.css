@@ -4,5 +4,5 @@ p { color: var(--soft); font-size: 1rem }
 .ledger { width: 100% }
 .ledger :global(:is(tr, th, td)) { background: none }
 .ledger :global(td:last-child) { color: var(--gold); font-weight: 700 }
-.row-link { gap: 6px; color: var(--gold) }
+.row-link { display: inline-flex; align-items: center; gap: 4px; color: var(--gold) }
 .row button { min-width: 130px; min-height: 44px }
