@@ -84,6 +84,16 @@ Each of these says where its proof stops. None covers a call that panics, or wha
 - That seed, for a layout or a bluff, is drawn for each move, and apart from the shuffle's. That the browser's random numbers are independent is assumed.
 - The occasion for its remark and its expression depends on neither side's hidden cards, so it's never a tell.
 
+**A look back** (rules/history.stet, `Game.history`, looking_back/)
+
+- A hand's history gets the hand just as it stood after the lock-in, each wager's last answer and each slide. No move rewrites a history, and none begins after the lock-in.
+- A history is given out only for a hand that has reached its showdown. It ends with the outcomes and the chips that the match counts for that hand. That the page opens the hand that you chose is only tested.
+- There's one moment for each entry, in order, and then the result. Each has that entry's cards and stacks, except that a wager has the cards as they lay when it began. The pots are paid only at the result.
+- Who is ahead, the bets, calls and folds, both marks, each slide's card and places, and "secret" all follow the rules above.
+- Your best slide is legal, no legal choice nets more, equals are preferred in the order above, and the margin is the difference in their nets.
+- No layout of your fourteen cards nets more than the best split. One is given only if it beats your final rows, and it has just your cards. That its rows share no card is checked on every call.
+- Opening a look back and stepping through it save nothing. The proofs about the rival hold whatever is in the histories, so it doesn't play by them.
+
 **What's saved** (app.stet, career.stet, session.stet)
 
 - A move starts a match when none is unfinished, takes one legal step, deals the next hand after a showdown, or leaves. It's dropped if the saved match isn't the one that its handler names. That this is the one that you were looking at, and that the move is the one that you chose, is only tested.
@@ -94,7 +104,8 @@ Each of these says where its proof stops. None covers a call that panics, or wha
 
 - The deal gives each side fourteen cards of its own.
 - The page offers only moves that the rules accept. Any other would panic, and save nothing.
-- A saved match has valid cards, chips and turn, or it isn't loaded. Nothing checks that it came from fair play.
+- The rows of a best split have five slots each, and share no card.
+- A saved match has valid cards, chips and turn, and each finished hand's history ends with what was paid, or it isn't loaded. Nothing checks that it came from fair play, or that one entry in a history follows from the last.
 
 ### Only tested
 
@@ -102,23 +113,28 @@ Each of these says where its proof stops. None covers a call that panics, or wha
 - Until the showdown, the page's text, the rival's slots and its expression are the same whatever it has face down.
 - The rivals play sensibly, and beat a player who bets at random.
 - What the page shows and does: its cards and figures, dragging, the keys, small windows, saving, a damaged save, and a second tab, even one that's behind.
+- What a look back says and draws, its keys, that your choices outlast it, and that it fits a phone. Acting out what it says was done plays the same match.
+- A match that was saved before look backs existed plays on.
 
-How the sounds sound isn't tested.
+How the sounds sound isn't tested, and nor are the colors. The best split was timed by hand in Chromium, at under 0.1 s, or under 0.5 s with the processor slowed four times.
 
 ## The code
 
 | In site/src | What it has |
 |-|-|
-| rules/ | The cards, the ranking, a layout, the pots, a hand, its steps, and what each side may see of it |
+| rules/ | The cards, the ranking, a layout, the pots, a hand, its steps, its history, and what each side may see of it |
 | rival/ | How a rival splits its cards, reads yours, bets, slides and talks |
+| looking_back/ | A history's moments, their marks, the best slide and split, and what's said about them |
 | dealing.stet, game.stet, career.stet | The deal, a match, your record of matches, and the moves that change them |
 | fair_play.stet | The proofs that the rival doesn't cheat |
 | draft.stet, orders.stet, wording.stet | Choices that aren't confirmed yet, the sorts, and what the table says |
 | session.stet, sound.stet | The page's state, and its sounds |
-| views/ | The screens and drawings, each with its styles |
+| views/ | The screens and drawings, each with its styles. The table and a look back share site/felt.css |
 
 The page uses Stet's look, icons, dialog, tabs, toasts, shortcuts, extra/data_table and extra/sortable's `dragging`. It leaves out these parts:
 
 - `Sortable` itself inserts a row and shifts the others, whereas cards here swap between fixed slots.
 - The ranking is an ordered list and not a data table, since it has no columns and only one order.
+- The notice of a rival's slide isn't a toast, since a toast lies over the page, and they stack.
+- A look back's moments aren't tabs, since those wrap around at the ends, and ten don't fit a phone.
 - There are no tooltips. The buttons have words on them except on a phone, where nothing can hover.
