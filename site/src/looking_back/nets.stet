@@ -1,7 +1,7 @@
 // What a row scores, and what it nets. A look back's claims use this, and its code doesn't.
 import ../rules/cards { Card }
 import ../rules/layout { Row }
-import ../rules/ranking { strength_of }
+import ../rules/ranking { row_has_a_strength, strength_of }
 
 // The better row wins the stake, the worse loses it, and a tie does neither.
 pub spec fn row_net(row: Row, stake: Int, yours: [Card?], rivals: [Card?]) -> Int {
@@ -14,5 +14,7 @@ pub spec fn row_net(row: Row, stake: Int, yours: [Card?], rivals: [Card?]) -> In
 pub spec fn score_in(slots: [Card?], row: Row) -> Int {
   require slots.size == 15
 
-  strength_of(slots[5 * row..5 * row + 5].filter_map(content => content)).score()
+  cards = slots[5 * row..5 * row + 5].filter_map(content => content)
+  proof row_has_a_strength(cards)  // Without this, the proof takes a minute.
+  strength_of(cards).score()
 }
