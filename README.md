@@ -2,7 +2,7 @@
 
 A poker game for the browser, in which fourteen cards must cover three five-card showdowns. You play five hands against one of three rivals, and whoever ends with more chips wins.
 
-1. **Split** your cards among three rows, by dragging or by choosing two to swap. One row has a gap. Suggest makes a split for you.
+1. **Split** your cards among three rows, by dragging or by choosing two to swap. One row has a gap. Suggest makes a split for you, and Undo takes a move back.
 2. **Wager** on each row as the columns are exposed. You both bet at once, and the lower bet must call or fold that row.
 3. **Slide** one hidden card into your gap after each wager, if you like. That leaves the gap where the card was.
 4. **Show down.** When the fifth column turns, the better hand in each row takes its pot.
@@ -27,7 +27,8 @@ SPEC.md leaves these open, or can be read another way.
 - Tabs share one match. A move in one clears what you'd chosen in the others. If you confirm a move or a resignation for a match that has since moved on, it's dropped and the page says so.
 - A held key counts once, and the main button ignores a second press for half a second.
 - If the saved match can't be read, the page says so and keeps your record. That match isn't counted.
-- A sort or Suggest replaces your split at once, with no undo. A bet or slide that you haven't confirmed isn't kept over a reload.
+- A sort or Suggest replaces your split at once. A bet or slide that you haven't confirmed isn't kept over a reload.
+- One message at a time says why a card can't move. A new one replaces the last.
 - A rival's slide into an exposed gap gets one notice, in the bar, until your next step. It names the row that was filled, and never the one that lent the card.
 - Your exposed cards are blue and have an eye. Only a row that lost at the showdown is greyed.
 
@@ -36,6 +37,16 @@ The owner has accepted these limits.
 - The saved match has the rival's cards in it, for anyone who reads or edits the browser's storage.
 - A browser that's killed can lose a minute of moves, and one whose storage is full keeps none, though the page says so. The match then goes back to its last save.
 - If two tabs move within a few milliseconds, one move may replace the other.
+
+### Undo
+
+- **Undo stops at the lock-in, and at each slide that you confirm.** Its ticket asks to go back "toward the cards as they were dealt", but those steps turn a column. An exposed card never moves, and after the lock-in a hidden one moves only by that turn's one slide. Those rules come first.
+- Until the lock-in, it takes back each swap, sort or Suggest, latest first, with no limit and no Redo. A move that changed nothing doesn't count.
+- After a wager, it takes back the slide that you're trying, in one press, however many you tried first. A slide that you've put back yourself leaves nothing to undo.
+- It puts down a card that you've picked up or are dragging. Picking one up isn't a move, so that alone leaves Undo disabled.
+- It changes no chips, no bet or answer that you've chosen, none of the rival's cards, and nothing in your record.
+- The button is in the bar from the deal to the showdown. With nothing to take back it's disabled, and U and Ctrl+Z or Cmd+Z do nothing.
+- A reload, or a move in another tab, keeps your split and leaves nothing to undo.
 
 ### Looking back
 
