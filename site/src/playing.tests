@@ -1,5 +1,5 @@
 import test_tabs { css, open_tab, wait }
-import ./rules/samples { checked_to, hand_of }
+import ./rules/samples { checked_to, hand_of, near_flush, slots_of, weak_rows }
 import ./table_helpers {
   confirm, drawn_rows, open_at, pot_totals, prompt, rival_holdings, stacks, your_holdings,
 }
@@ -102,6 +102,14 @@ test "a tie is shown as a split pot" {
 test "losing every row is taking no rows" {
   tab = open_at(checked_to(5, hand_of(rivals: "2d 3d 4d 5d 6d  7s 7h 7c 7d Ts  Qs -- Qc 3s 5h")))
   expect prompt(tab) == ["You lose 10 chips", "You took no rows, and Prudence took 3."]
+}
+
+test "when you take every row, the rival takes none" {
+  var hand = hand_of(near_flush, weak_rows)
+  hand.arrange(slots_of("Ah Kh 2h 9h 4h  Qs Qd 7c 7d 3s  8c 8s Jd 5c --"))
+  tab = open_at(checked_to(5, hand), rival: "dex")
+  expect tab.texts(css(".rivals text")).join(" ") == "5 6 2 8 K 10 2 4 gap K J 3 6 A 10"
+  expect prompt(tab)[1] == "You took 3 rows, and Dex took none."
 }
 
 test "a step in another tab clears a slide that was being tried in this one" {

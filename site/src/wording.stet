@@ -102,9 +102,10 @@ fn showdown_prompt(game: Game) -> Prompt {
   outcomes = game.hand.outcomes() else panic("a showdown has outcomes")
   won = outcomes.count(outcome => outcome.winner == :you)
   lost = outcomes.count(outcome => outcome.winner == :rival)
+  rivals_share = if lost == 0 { "none" } else { "{lost}" }
   Prompt {
     title: showdown_title(game.hand),
-    detail: "You took {rows(won)}, and {game.rival.title()} took {lost}.",
+    detail: "You took {rows(won)}, and {game.rival.title()} took {rivals_share}.",
     button: if game.is_over() { "Finish the match" } else { "Deal hand {game.hand_number() + 1}" },
   }
 }

@@ -10,6 +10,12 @@ pub const your_sample = "Ks Kh Kd 4c 4s  Ah Jh 8h 3h 9c  9s 9d -- 2c 6h"
 // A flush, a straight, and a pair that's one card short.
 pub const rival_sample = "Ad Qd 8d 5d 2d  6c 7s 8c 9h Ts  Qs -- Qc 3s 7d"
 
+// A four-flush that one swap fills, two pair, and a pair that's one card short.
+pub const near_flush = "Ah Kh 3s 9h 4h  Qs Qd 7c 7d 2h  8c 8s Jd 5c --"
+
+// Three weak rows, with none of those cards.
+pub const weak_rows = "5d 6s 2s 8d Kc  Tc 2c 4c -- Kd  Js 3c 6d Ac Td"
+
 pub fn slots_of(text: Str) -> Slots {
   var slots: Slots = [none; 15]
   for slot, word in text.words().list() { slots[slot] = parse_card(word) }
