@@ -42,6 +42,9 @@ dialog {
 .toasts { --toasts-inset: 8px 0 auto 0; margin-inline: auto }
 .toast { color: var(--cream); background: var(--night); border-color: var(--gold) }
 
+/* A toast that says why a card can't move has a button only so that it can be replaced. */
+.toast button:empty { display: none }
+
 .gained { color: var(--mint) }
 .lost { color: var(--coral) }
 

@@ -87,6 +87,25 @@ test "a slide is previewed, and can be changed or taken back, but only one card 
   expect drawn_rows(tab) == ["Ks Kh Kd 4c 4s", "Ah Jh 8h 3h 9c", "9s 9d -- 2c 6h"]
 }
 
+test "one message at a time says why a card can't move" {
+  var hand = checked_to(1, hand_of(near_flush, weak_rows))
+  hand.bet([0; 3], [0; 3])
+  tab = open_at(hand, rival: "dex")
+  for _ in 0..3 {
+    tab.click("ace of hearts, exposed")
+    expect tab.texts(css(".toast")) == ["An exposed card never moves. ×"]
+    wait(300ms)
+  }
+
+  tab.drag("king of hearts", "two of hearts")
+  expect tab.texts(css(".toast")) == ["A card can only slide into your gap. ×"]
+  expect tab.texts(css(".toast button")) == ["×"]
+  wait(3s)
+  expect tab.count(css(".toast")) == 0
+  tab.click("ace of hearts, exposed")
+  expect tab.is_visible("An exposed card never moves.")
+}
+
 test "a short stack lowers the limit" {
   tab = open_at(checked_to(4, hand_of(your_chips: 14)))
   expect tab.texts(css(".lane:first-child .choices button")) == ["Check", "1"]

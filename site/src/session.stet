@@ -85,19 +85,27 @@ pub fn drop_card(from: Slot, to: Slot) {
   } else if to == layout.gap or (from == layout.gap and to == @plan.slide) {
     choose_slide(from)
   } else if to == @plan.slide {
-    toasts.show("You get only one slide before each column.", duration: 2s)
+    explain("You get only one slide before each column.")
   } else {
-    toasts.show("A card can only slide into your gap.", duration: 2s)
+    explain("A card can only slide into your gap.")
   }
 }
 
 fn choose_slide(slot: Slot) {
   layout = @your_layout else return
   if slot != layout.gap and layout.is_exposed(slot) {
-    toasts.show("An exposed card never moves.", duration: 2s)
+    explain("An exposed card never moves.")
   }
 
   @plan.choose_slide(layout, slot)
+}
+
+// Says why a card can't move, in place of the last reason. Only a toast with a button goes when its
+// caller is stopped, so this has a blank one, which style.css hides.
+action explain(reason: Text) {
+  restart if running
+
+  _ = await toasts.show_with_button(reason, "", duration: 2s)
 }
 
 fn swap(a: Slot, b: Slot) {
