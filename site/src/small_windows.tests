@@ -79,3 +79,19 @@ test "a look back's cards are as large as the table's, and its words stay in the
 
   expect tab.count(css(".best-split .slot")) == 15
 }
+
+test "the summary shows all five columns, with nothing to scroll sideways" {
+  set_time_limit(120s)
+  tab = open_at(checked_to(5, hand_of(your_chips: 130)))
+  while not tab.is_visible("Rematch") { confirm(tab, css("#advance")) }
+  for width in [320, 360, 400] {
+    tab.resize(width, 568)
+    expect tab.texts(css("th")) == ["Hand", "Top", "Middle", "Bottom", "Total"]
+    ledger = tab.bounding_box(css(".ledger"))
+    for cell in tab.bounding_boxes(css("th, td")) {
+      expect ledger.x <= cell.x and cell.x + cell.width <= ledger.x + ledger.width
+    }
+
+    expect not tab.overflows_horizontally(css("dialog, .ledger"))
+  }
+}

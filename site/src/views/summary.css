@@ -6,3 +6,7 @@ p { color: var(--soft); font-size: 1rem }
 .ledger :global(td:last-child) { color: var(--gold); font-weight: 700 }
 .row-link { display: inline-flex; align-items: center; gap: 4px; color: var(--gold) }
 .row button { min-width: 130px; min-height: 44px }
+
+@media (width < 400px) {
+  .ledger :global(:is(th, td)) { padding-inline: 4px }
+}
