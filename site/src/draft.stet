@@ -1,6 +1,6 @@
 // What you've chosen for your next step, and can still take back.
 import ./rules/hand { Calls, Hand, Phase }
-import ./rules/layout { Layout, Row, Slot, follows, has_slid, is_legal_slide }
+import ./rules/layout { Layout, Row, Slot, Slots, follows, has_slid, is_legal_slide }
 import ./rules/pots { Bets, Chips }
 import ./rules/steps { Step }
 
@@ -10,6 +10,8 @@ pub data Draft {
   bets: Bets = [0; 3],
   calls: Calls = [true; 3],
   slide: Slot? = none,
+  // How your cards lay before each swap, sort or Suggest that Undo can take back, oldest first.
+  earlier_splits: List<Slots> = [],
 }
 
 // The step that confirms the draft. After the showdown, the hand has no more steps.
@@ -42,6 +44,34 @@ pub fn Draft.choose_slide(edit self, layout: Layout, slot: Slot) {
   } else if layout.can_slide(slot) {
     @slide = slot
   }
+}
+
+pub fn Draft.put_back(edit self) {
+  @picked = none
+  @slide = none
+}
+
+// A move that changed nothing doesn't count.
+pub fn Draft.remember(edit self, before: Slots, after: Slots) {
+  if after != before { @earlier_splits.push(before) }
+}
+
+// The lock-in and a confirmed slide each turn a column, so nothing before them can be taken back.
+pub fn Draft.can_undo(self, phase: Phase) -> Bool {
+  match phase {
+    :arranging => not @earlier_splits.is_empty()
+    :sliding => @slide is not none
+    else => false
+  }
+}
+
+// Takes back your latest move. A split is saved, so this returns the step that restores it, whereas
+// a slide was only in the draft.
+pub fn Draft.undo(edit self, phase: Phase) -> Step? {
+  if not @can_undo(phase) { return none }
+  @put_back()
+  if phase == :sliding { return none }
+  :arrange(@earlier_splits.pop() else panic("there's a move to undo"))
 }
 
 // You can check, bet half the limit, or bet all of it.

@@ -9,7 +9,7 @@ import ./draft { Draft }
 import ./game { Game }
 import ./orders { Order }
 import ./rival/characters { Rival }
-import ./rules/layout { Row, Slot }
+import ./rules/layout { Row, Slot, Slots }
 import ./rules/pots { Chips }
 import ./rules/showdown { total_gain }
 import ./rules/steps { Step }
@@ -40,6 +40,8 @@ live your_layout = @current.map(game => game.hand.sight(:you).own)
 
 // The slot whose card you've picked up, or have slid without yet confirming it.
 pub live lifted = if @plan.slide is none { @plan.picked } else { @your_layout?.gap }
+
+pub live can_undo = @phase is some(now) and @plan.can_undo(now)
 
 pub fn start(rival: Rival) { _ = make(:start(rival), @current) }
 
@@ -112,12 +114,22 @@ fn swap(a: Slot, b: Slot) {
   layout = @your_layout else return
   var slots = layout.slots
   slots.swap(a, b)
-  play(:arrange(slots))
+  rearrange(slots)
 }
 
 pub fn lay_out(order: Order) {
   layout = @your_layout else return
-  play(:arrange(order.slots(layout.cards())))
+  rearrange(order.slots(layout.cards()))
+}
+
+fn rearrange(take slots: Slots) {
+  before = @your_layout?.slots else return
+  if play(:arrange(slots)) { @plan.remember(before, slots) }
+}
+
+pub fn undo() {
+  now = @phase else return
+  if @plan.undo(now) is some(step) { _ = play(step) }
 }
 
 pub fn set_bet(row: Row, amount: Chips) { @plan.bets[row] = amount }
@@ -128,7 +140,7 @@ pub fn cycle_choice(row: Row) {
   @plan.cycle(game.hand, row)
 }
 
-pub fn put_back() { @plan = Draft { ..@plan, picked: none, slide: none } }
+pub fn put_back() { @plan.put_back() }
 
 // Confirms the draft. One button does so for every step, so the pause keeps a double click from
 // confirming the next step too, unseen.
@@ -137,7 +149,7 @@ pub action advance() {
 
   now = @phase else return
   if @plan.step(now) is some(step) {
-    play(step)
+    _ = play(step)
   } else if @saved.value.is_in_match() {
     _ = make(:deal_next, @current)
   } else {
@@ -147,9 +159,10 @@ pub action advance() {
   await sleep(double_click_time)
 }
 
-fn play(step: Step) {
-  before = @current?.hand.sight(:you) else return
-  if not make(:step(step), @current) { return }
+// Returns false if the step wasn't taken.
+fn play(step: Step) -> Bool {
+  before = @current?.hand.sight(:you) else return false
+  if not make(:step(step), @current) { return false }
   game = @current else panic("a step leaves the match on the table")
   sound.play(cue_after(step, game))
 
@@ -157,6 +170,8 @@ fn play(step: Step) {
   if game.hand.sight(:you).card_in_gap_of(before) is some((card, row)) {
     @notice = describe_filled_gap(card, row, game.rival)
   }
+
+  true
 }
 
 fn cue_after(step: Step, game: Game) -> Cue {
@@ -171,7 +186,9 @@ fn cue_after(step: Step, game: Game) -> Cue {
 fn make(move: Move, take seen: Game?) -> Bool {
   is_made = save(move, seen)
   if not is_made { toasts.show("The match has moved on in another tab.") }
-  start_afresh()
+
+  // Until the lock-in, the draft keeps the splits that Undo goes back to.
+  if is_made and move is :step(:arrange(_)) { put_back() } else { start_afresh() }
   is_made
 }
 

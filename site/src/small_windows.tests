@@ -40,6 +40,22 @@ fn expect_focus_clear_of_bar(tab: BrowserTab) {
   }
 }
 
+test "in any phase, the bar's buttons fit on one line, with Undo first" {
+  set_time_limit(120s)
+  phase = each(Phase.arranging, Phase.betting, Phase.answering, Phase.sliding, Phase.showdown)
+  tab = open_at(hand_in(phase))
+  if phase == :sliding { tab.click("nine of clubs") }
+  for width in [320, 390, 400, 860] {
+    tab.resize(width, 600)
+    undo = tab.bounding_box("Undo")
+    for button in tab.bounding_boxes(css("#dock button")) {
+      expect button.y == undo.y and button.x >= undo.x and button.width >= 40.0
+    }
+
+    expect not tab.overflows_horizontally(css("html, #dock, #dock button"))
+  }
+}
+
 test "wherever on the bar a card is let go, it moves nothing" {
   set_time_limit(120s)
   tab = open_small(each(Phase.arranging, Phase.sliding))

@@ -20,6 +20,13 @@ pub live all: List<Command<Shortcut>> = [
 
 var listener = shortcuts.Listener()
 
+// Undo also lets go of a card that's being dragged.
+pub fn undo() {
+  if not session.can_undo { return }
+  carrying.cancel()
+  session.undo()
+}
+
 pub fn press(key: KeyEvent) {
   shortcut = @listener.press(key, @all) else return
 

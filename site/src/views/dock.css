@@ -16,15 +16,22 @@ p { color: var(--soft); font-size: 0.93rem; line-height: 1.35 }
 
 .buttons { display: flex; gap: 8px }
 button { min-height: 46px; white-space: nowrap }
-.primary { min-width: 170px; font-size: 1rem }
+.primary { min-width: min(2 * var(--card-width), 170px); font-size: 1rem }
 
 @media (width < 860px) {
   footer { flex-direction: column; align-items: stretch; padding: 8px 10px 10px }
   h2 { font-size: 1.1rem }
   p { min-height: 2.7em; font-size: 0.8rem }
-  .buttons { gap: 5px }
+  .buttons { flex-wrap: wrap; gap: 5px }
   button { min-height: 42px; padding-inline: 9px }
-  .primary { flex: 1; min-width: 0 }
+  .primary { flex: auto; min-width: 0 }
+}
+
+@media (width < 400px) {
+  footer { padding-inline: 7px }
+  .buttons { gap: 4px }
+  button { padding-inline: 5px; font-size: 0.8rem }
+  .primary { font-size: 0.9rem }
 }
 
 @media (width < 860px) and (height > 500px) {

@@ -3,6 +3,7 @@ import ../game { Game }
 import ../orders { Order }
 import ../session
 import ../wording { prompt_for }
+import ./commands
 import ./look_back
 
 pub view Dock(game: Game) {
@@ -15,6 +16,7 @@ pub view Dock(game: Game) {
       if session.notice is some(notice) { <p class="notice">{notice}</p> }
     </div>
     <div class="buttons">
+      <button disabled={not session.can_undo} on.click={commands.undo()}>"Undo"</button>
       if game.hand.phase == :arranging {
         for order in Order.all {
           <button on.click={session.lay_out(order)}>{order.label}</button>

@@ -1,0 +1,111 @@
+// Taking back your moves of the cards.
+import test_tabs { BrowserTab, css }
+import ./rules/hand { Phase }
+import ./rules/samples { hand_in, hand_of, near_flush, weak_rows }
+import ./session { storage_key }
+import ./table_helpers { confirm, drawn_rows, open_at, pot_totals, prompt, stacks, your_holdings }
+
+with test_tabs
+
+const as_dealt: List<Text> = ["Ah Kh 3s 9h 4h", "Qs Qd 7c 7d 2h", "8c 8s Jd 5c --"]
+const with_flush: List<Text> = ["Ah Kh 2h 9h 4h", "Qs Qd 7c 7d 3s", "8c 8s Jd 5c --"]
+
+fn open_deal() -> BrowserTab { open_at(hand_of(near_flush, weak_rows), rival: "dex") }
+
+fn make_flush(tab: BrowserTab) {
+  tab.click("three of spades")
+  tab.click("two of hearts")
+}
+
+// Locks in, and takes the main button's choices until the first slide.
+fn go_to_slide(tab: BrowserTab) {
+  while prompt(tab)[0] != "Move your gap?" { confirm(tab, css("#advance")) }
+}
+
+test "Undo takes back a swap, and is disabled before and after" {
+  tab = open_deal()
+  expect tab.is_disabled("Undo") and stacks(tab) == ["90", "90"]
+  make_flush(tab)
+  expect your_holdings(tab)[0] == "Flush, ace high" and stacks(tab) == ["90", "90"]
+  tab.click("Undo")
+  expect drawn_rows(tab) == as_dealt and your_holdings(tab)[0] == "Four-flush, ace high"
+  expect tab.is_disabled("Undo") and stacks(tab) == ["90", "90"]
+}
+
+test "each press takes back one move, and the same sort twice is one move" {
+  tab = open_deal()
+  make_flush(tab)
+  tab.click("Suggest")
+  suggested = drawn_rows(tab)
+  tab.click("By rank")
+  tab.click("By rank")
+  for rows in [suggested, with_flush, as_dealt] {
+    expect drawn_rows(tab) != rows
+    tab.click("Undo")
+    expect drawn_rows(tab) == rows
+  }
+
+  expect tab.is_disabled("Undo")
+}
+
+test "Undo puts down a card that's picked up" {
+  tab = open_deal()
+  make_flush(tab)
+  tab.click("queen of spades")
+  tab.click("Undo")
+  expect drawn_rows(tab) == as_dealt and tab.count(css(".picked")) == 0
+  tab.click("eight of clubs")
+  expect drawn_rows(tab) == as_dealt and tab.texts(css(".picked")) == ["8"]
+  expect tab.is_disabled("Undo")
+}
+
+test "a reload keeps your split, and leaves nothing to undo" {
+  tab = open_deal()
+  make_flush(tab)
+  tab.click("By rank")
+  tab.click("Undo")
+  tab.reload()
+  expect drawn_rows(tab) == with_flush and tab.is_disabled("Undo")
+}
+
+test "one press takes back a slide, however many were tried" {
+  tab = open_deal()
+  go_to_slide(tab)
+  before = (pot_totals(tab), stacks(tab), tab.stored(:local, storage_key))
+  tab.click("two of hearts")
+  tab.click("three of spades")
+  expect drawn_rows(tab) == ["Ah Kh -- 9h 4h", "Qs Qd 7c 7d 2h", "8c 8s Jd 5c 3s"]
+  tab.click("Undo")
+  expect drawn_rows(tab) == as_dealt and tab.is_visible("Stay and expose column 2")
+  expect tab.is_disabled("Undo")
+  expect (pot_totals(tab), stacks(tab), tab.stored(:local, storage_key)) == before
+}
+
+test "a slide that you've put back leaves nothing to undo" {
+  tab = open_deal()
+  go_to_slide(tab)
+  tab.click("two of hearts")
+  if each(true, false) { tab.press("escape") } else { tab.click("your gap") }
+  expect drawn_rows(tab) == as_dealt and tab.is_disabled("Undo")
+}
+
+test "Undo doesn't go back past the lock-in or a confirmed slide, or into the last hand" {
+  set_time_limit(120s)
+  tab = open_deal()
+  make_flush(tab)
+  go_to_slide(tab)
+  expect tab.is_disabled("Undo")
+  tab.click("three of spades")
+  tab.click("Undo")
+  expect drawn_rows(tab) == with_flush and tab.is_disabled("Undo")
+  tab.click("three of spades")
+  while not tab.is_visible("Lock in") {
+    confirm(tab, css("#advance"))
+    expect tab.is_disabled("Undo")
+  }
+}
+
+test "Undo is in the bar throughout a hand" {
+  phase = each(Phase.arranging, Phase.betting, Phase.answering, Phase.sliding, Phase.showdown)
+  expect open_at(hand_in(phase)).texts(css("#dock button:disabled")) == ["Undo"]
+}
