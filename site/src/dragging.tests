@@ -1,5 +1,6 @@
 import test_tabs { BrowserTab, css, wait }
-import ./rules/samples { checked_to, hand_of }
+import ./rules/hand { Phase }
+import ./rules/samples { checked_to, hand_in, hand_of }
 import ./table_helpers { drawn_rows, open_at }
 
 with test_tabs
@@ -41,6 +42,20 @@ test "a drag is dropped by Escape, or when the hand moves on under it" {
   if each(true, false) { tab.press("escape") } else { tab.press_in("Lock in", "enter") }
   tab.pointer_up()
   expect drawn_rows(tab) == as_dealt and tab.count(css(".carried")) == 0
+}
+
+test "a drag is dropped by Undo, unless there's nothing to undo" {
+  tab = open_at(hand_in(each(Phase.arranging, Phase.sliding)))
+  carry_to_gap(tab, "nine of clubs")
+  tab.press("u")
+  expect tab.count(css(".carried")) == 1
+  tab.pointer_up()
+  expect drawn_rows(tab)[2] == "9s 9d 9c 2c 6h"
+  carry_to_gap(tab, "six of hearts")
+  tab.press("u")
+  expect tab.count(css(".carried")) == 0
+  tab.pointer_up()
+  expect drawn_rows(tab) == as_dealt and tab.count(css(".picked")) == 0
 }
 
 test "between wagers, only a hidden card can be dragged, and only into the gap" {

@@ -49,6 +49,15 @@ test "the rules and the keys describe a look back" {
   }
 }
 
+test "the rules and the keys describe Undo" {
+  tab = open_tab("/")
+  tab.click("Rules")
+  expect tab.texts(css("dialog h3")).has("Undo")
+  tab.click("Keys")
+  expect tab.is_visible("Undo your last move of the cards") and tab.is_visible("Undo it, as U does")
+  expect tab.texts(css("kbd kbd")).has("U") and tab.texts(css("kbd kbd")).has("Z")
+}
+
 test "the number keys go round each row's bets" {
   tab = open_at(checked_to(3, hand_of()))
   for key in ["1", "1", "2", "3", "3", "3"] { tab.press(key) }

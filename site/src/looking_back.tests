@@ -4,7 +4,7 @@ import ./looking_back/histories { eventful_hand }
 import ./rules/samples { checked_to, hand_of }
 import ./session { storage_key }
 import ./table_helpers {
-  confirm, open_after, open_at, open_moment, play_hand, prompt, seen_back, stacks,
+  confirm, drawn_rows, open_after, open_at, open_moment, play_hand, prompt, seen_back, stacks,
 }
 
 with test_tabs
@@ -56,6 +56,19 @@ test "Escape doesn't put back a card, even after a click on the look back's felt
   expect tab.is_visible("Moment 2 of 10")
   tab.press("escape")
   expect tab.count(css(".picked")) == 1 and tab.stored(:local, storage_key) == saved
+}
+
+test "Undo's keys do nothing in a look back, and your moves can still be undone after it" {
+  tab = open_after(eventful_hand())
+  confirm(tab, "Deal hand 2")
+  dealt = drawn_rows(tab)
+  tab.click("By rank")
+  saved = tab.stored(:local, storage_key)
+  tab.click(first_hand)
+  for key in ["u", "ctrl+z", "escape"] { tab.press(key) }
+  expect tab.stored(:local, storage_key) == saved and drawn_rows(tab) != dealt
+  tab.press("u")
+  expect drawn_rows(tab) == dealt
 }
 
 test "a hand has the same moments at its showdown, in a later hand and after a reload" {

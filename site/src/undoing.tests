@@ -1,5 +1,5 @@
 // Taking back your moves of the cards.
-import test_tabs { BrowserTab, css }
+import test_tabs { BrowserTab, css, wait }
 import ./rules/hand { Phase }
 import ./rules/samples { hand_in, hand_of, near_flush, weak_rows }
 import ./session { storage_key }
@@ -9,6 +9,7 @@ with test_tabs
 
 const as_dealt: List<Text> = ["Ah Kh 3s 9h 4h", "Qs Qd 7c 7d 2h", "8c 8s Jd 5c --"]
 const with_flush: List<Text> = ["Ah Kh 2h 9h 4h", "Qs Qd 7c 7d 3s", "8c 8s Jd 5c --"]
+const with_gap: List<Text> = ["Ah Kh -- 9h 4h", "Qs Qd 7c 7d 2h", "8c 8s Jd 5c 3s"]
 
 fn open_deal() -> BrowserTab { open_at(hand_of(near_flush, weak_rows), rival: "dex") }
 
@@ -24,7 +25,8 @@ fn go_to_slide(tab: BrowserTab) {
 
 test "Undo takes back a swap, and is disabled before and after" {
   tab = open_deal()
-  expect tab.is_disabled("Undo") and stacks(tab) == ["90", "90"]
+  tab.press("u")
+  expect drawn_rows(tab) == as_dealt and tab.is_disabled("Undo") and stacks(tab) == ["90", "90"]
   make_flush(tab)
   expect your_holdings(tab)[0] == "Flush, ace high" and stacks(tab) == ["90", "90"]
   tab.click("Undo")
@@ -74,7 +76,7 @@ test "one press takes back a slide, however many were tried" {
   before = (pot_totals(tab), stacks(tab), tab.stored(:local, storage_key))
   tab.click("two of hearts")
   tab.click("three of spades")
-  expect drawn_rows(tab) == ["Ah Kh -- 9h 4h", "Qs Qd 7c 7d 2h", "8c 8s Jd 5c 3s"]
+  expect drawn_rows(tab) == with_gap
   tab.click("Undo")
   expect drawn_rows(tab) == as_dealt and tab.is_visible("Stay and expose column 2")
   expect tab.is_disabled("Undo")
@@ -108,4 +110,56 @@ test "Undo doesn't go back past the lock-in or a confirmed slide, or into the la
 test "Undo is in the bar throughout a hand" {
   phase = each(Phase.arranging, Phase.betting, Phase.answering, Phase.sliding, Phase.showdown)
   expect open_at(hand_in(phase)).texts(css("#dock button:disabled")) == ["Undo"]
+}
+
+test "U, Ctrl+Z and Cmd+Z undo, and a move that was undone doesn't come back" {
+  tab = open_deal()
+  tab.drag("three of spades", "your gap")
+  tab.click("By suit")
+  tab.press(each("ctrl+z", "meta+z"))
+  expect drawn_rows(tab) == with_gap
+  tab.click("ace of hearts")
+  tab.click("king of hearts")
+  tab.press("ctrl+shift+z")
+  expect drawn_rows(tab)[0] == "Kh Ah -- 9h 4h"
+  tab.press("u")
+  expect drawn_rows(tab) == with_gap
+  tab.press("u")
+  expect drawn_rows(tab) == as_dealt
+}
+
+test "with nothing to undo, its keys leave your card picked up, and your bets and answers chosen" {
+  (phase, choice) = each(
+    (Phase.arranging, "nine of clubs"),
+    (Phase.betting, "Bet 2 on the top row"),
+    (Phase.answering, "Fold on the top row"),
+  )
+  tab = open_at(hand_in(phase))
+  tab.click(choice)
+  before = (tab.screen(), tab.stored(:local, storage_key))
+  for key in ["u", "ctrl+z"] { tab.press(key) }
+  expect (tab.screen(), tab.stored(:local, storage_key)) == before
+  expect tab.attribute(choice, "aria-pressed") == "true"
+}
+
+test "a key that's held undoes one move" {
+  tab = open_deal()
+  make_flush(tab)
+  tab.click("By rank")
+  tab.focus("Undo")
+  key = each("u", "enter")
+  tab.key_down(key)
+  wait(600ms)
+  tab.key_repeat(key)
+  expect drawn_rows(tab) == with_flush
+}
+
+test "two quick presses undo two moves, and the keys still work once that has disabled the button" {
+  tab = open_deal()
+  make_flush(tab)
+  tab.click("By rank")
+  tab.double_click("Undo")
+  expect drawn_rows(tab) == as_dealt and tab.is_disabled("Undo")
+  tab.press("n")
+  expect prompt(tab)[0] == "Wager 1 of 4"
 }

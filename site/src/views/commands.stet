@@ -5,7 +5,7 @@ import ../session
 import ./carrying
 import ./help
 
-pub type Shortcut = advance | cycle(Row) | suggest | put_back | ranking | rules
+pub type Shortcut = advance | cycle(Row) | suggest | undo | put_back | ranking | rules
 
 pub live all: List<Command<Shortcut>> = [
   Command { id: :advance, label: "Confirm, and go on to the next step", keys: "n" },
@@ -13,6 +13,8 @@ pub live all: List<Command<Shortcut>> = [
   Command { id: :cycle(1), label: "Change it on the middle row", keys: "2" },
   Command { id: :cycle(2), label: "Change it on the bottom row", keys: "3" },
   Command { id: :suggest, label: "Suggest a split", keys: "s" },
+  Command { id: :undo, label: "Undo your last move of the cards", keys: "u" },
+  Command { id: :undo, label: "Undo it, as U does", keys: "mod+z" },
   Command { id: :put_back, label: "Put a card back", keys: "escape" },
   Command { id: :ranking, label: "Show the ranking", keys: "r" },
   Command { id: :rules, label: "Show the rules", keys: "?" },
@@ -36,6 +38,7 @@ pub fn press(key: KeyEvent) {
     :advance => session.advance()
     :cycle(row) => session.cycle_choice(row)
     :suggest => if session.phase == :arranging { session.lay_out(:suggested) }
+    :undo => undo()
     :put_back => {
       carrying.cancel()
       session.put_back()

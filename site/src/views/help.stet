@@ -81,6 +81,16 @@ view Rules() {
     "A hidden gap looks like any other card, and a slide into it is secret. A card that slides into "
     "an exposed gap lands face up, and stays there."
   </p>
+  <h3>"Undo"</h3>
+  <p>
+    "Until you lock in, Undo takes back your latest swap, sort or Suggest, and then the one before, "
+    "as far as the deal. After a wager, it takes back the slide that you're trying. It also puts down "
+    "any card that you've picked up."
+  </p>
+  <p>
+    "It can't take back the lock-in, a slide that you've confirmed, or a bet. There's no Redo, and a "
+    "reload leaves nothing to undo."
+  </p>
   <h3>"Show down"</h3>
   <p>
     "When the fifth column turns, the better hand in each row takes its pot, and a tie splits it. A "
