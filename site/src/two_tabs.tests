@@ -1,6 +1,6 @@
 // Tabs share one saved match. A tab that has been asleep may act before it hears of a change.
 import test_tabs { BrowserTab, css, open_tab }
-import ./rules/samples { checked_to, hand_of }
+import ./rules/samples { checked_to, hand_of, near_flush, weak_rows }
 import ./session { storage_key }
 import ./table_helpers { confirm, drawn_rows, open_at, prompt, saved_at }
 
@@ -65,4 +65,25 @@ test "two tabs that resign at once lose one match, and not the next one too" {
   second.click("Leave")
   second.click("Resign")
   expect records(first) == ["Won 0, lost 1", "Won 0, lost 1", "Not played yet"]
+}
+
+test "a move in another tab leaves nothing to undo, so Undo never erases it" {
+  (first, second) = (open_at(hand_of()), open_tab("/"))
+  first.click("By rank")
+  by_rank = drawn_rows(first)
+  expect first.is_enabled("Undo") and second.is_disabled("Undo")
+  second.click("By suit")
+  expect first.is_disabled("Undo")
+  second.click("Undo")
+  expect drawn_rows(first) == by_rank and first.is_disabled("Undo") and second.is_disabled("Undo")
+}
+
+test "a tab that's behind can't undo over another's split or lock-in, or keep a dropped move" {
+  tab = open_at(hand_of(near_flush, weak_rows))
+  tab.click("By rank")
+  tab.click("By suit")
+  save_behind(tab, saved_at(each(hand_of(), checked_to(1, hand_of()))))
+  tab.click(each("Undo", "Suggest"))
+  expect drawn_rows(tab)[0] == "Ks Kh Kd 4c 4s" and tab.is_disabled("Undo")
+  expect tab.is_visible("The match has moved on in another tab.")
 }

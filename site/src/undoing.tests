@@ -1,6 +1,8 @@
 // Taking back your moves of the cards.
 import test_tabs { BrowserTab, css, wait }
+import ./orders { Order }
 import ./rules/hand { Phase }
+import ./rules/layout { Slot }
 import ./rules/samples { hand_in, hand_of, near_flush, weak_rows }
 import ./session { storage_key }
 import ./table_helpers { confirm, drawn_rows, open_at, pot_totals, prompt, stacks, your_holdings }
@@ -162,4 +164,57 @@ test "two quick presses undo two moves, and the keys still work once that has di
   expect drawn_rows(tab) == as_dealt and tab.is_disabled("Undo")
   tab.press("n")
   expect prompt(tab)[0] == "Wager 1 of 4"
+}
+
+test "Undo works when nothing can be saved" {
+  tab = open_deal()
+  tab.set_storage_full(true)
+  make_flush(tab)
+  tab.click("By rank")
+  for rows in [with_flush, as_dealt] {
+    tab.press("u")
+    expect drawn_rows(tab) == rows
+  }
+}
+
+type Gesture = swap(Slot, Slot) | pick_up_and_put_down(Slot) | lay_out(Order) | undo
+
+// The model is each different thing that has been saved, which has the chips, the rival's cards and
+// your record as well as your cards.
+test "after any moves, each Undo brings back just what was saved before the latest" (
+  gestures: [Gesture; 8],
+) {
+  set_time_limit(120s)
+  tab = open_deal()
+  tab.click("Mute")
+
+  // A swap there and back has the page save the deal in its own words.
+  for slot in [0, 1, 0, 1] { tab.press_in(css("#slot-{slot}"), "enter") }
+  tab.reload()
+  var saves: List<Text?> = [tab.stored(:local, storage_key)]
+  for gesture in gestures {
+    match gesture {
+      :swap(a, b) => for slot in [a, b] { tab.press_in(css("#slot-{slot}"), "enter") }
+      :pick_up_and_put_down(slot) => for _ in 0..2 { tab.press_in(css("#slot-{slot}"), "enter") }
+      :lay_out(order) => tab.click(order.label)
+      :undo => tab.press("u")
+    }
+
+    now = tab.stored(:local, storage_key)
+    if gesture == :undo {
+      if saves.size > 1 { _ = saves.pop() }
+      expect now == saves[saves.size - 1]
+    } else if now != saves[saves.size - 1] {
+      saves.push(now)
+    }
+
+    expect tab.is_disabled("Undo") == (saves.size == 1)
+  }
+
+  for save in saves.reversed() {
+    expect tab.stored(:local, storage_key) == save
+    tab.press("u")
+  }
+
+  expect drawn_rows(tab) == as_dealt and tab.is_disabled("Undo")
 }
