@@ -95,6 +95,13 @@ Each of these says where its proof stops. None covers a call that panics, or wha
 - That seed, for a layout or a bluff, is drawn for each move, and apart from the shuffle's. That the browser's random numbers are independent is assumed.
 - The occasion for its remark and its expression depends on neither side's hidden cards, so it's never a tell.
 
+**Undo** (draft.stet, undo_laws.stet)
+
+- Each split that it's given to remember is kept, with no limit, unless the move changed nothing. Until the lock-in, it asks for the latest of them and forgets just that one. That the page gives it each move, makes the one that it asks for, and clears them at the right times, is only tested.
+- Arranging your cards as they lay before a move gives back the match exactly as it was, with the same chips, the same cards for the rival, and the same record.
+- After a wager, one Undo shows your cards as they lay before any slide that you tried. Once you've locked in, it never asks for a change to the saved match.
+- It puts down a card that you've picked up, and never changes a bet or an answer. With no move to take back, it changes nothing.
+
 **A look back** (rules/history.stet, `Game.history`, looking_back/)
 
 - A hand's history gets the hand just as it stood after the lock-in, each wager's last answer and each slide. No move rewrites a history, and none begins after the lock-in.
@@ -124,6 +131,7 @@ Each of these says where its proof stops. None covers a call that panics, or wha
 - Until the showdown, the page's text, the rival's slots and its expression are the same whatever it has face down.
 - The rivals play sensibly, and beat a player who bets at random.
 - What the page shows and does: its cards and figures, dragging, the keys, small windows, saving, a damaged save, and a second tab, even one that's behind.
+- Undo's button and keys, that it lets go of a drag, and that it never erases another tab's move. After generated moves, each Undo brings back just what was saved before.
 - What a look back says and draws, its keys, that your choices outlast it, and that it fits a phone. Acting out what it says was done plays the same match.
 - A match that was saved before look backs existed plays on.
 
@@ -137,15 +145,16 @@ How the sounds sound isn't tested, and nor are the colors. The best split was ti
 | rival/ | How a rival splits its cards, reads yours, bets, slides and talks |
 | looking_back/ | A history's moments, their marks, the best slide and split, and what's said about them |
 | dealing.stet, game.stet, career.stet | The deal, a match, your record of matches, and the moves that change them |
-| fair_play.stet | The proofs that the rival doesn't cheat |
-| draft.stet, orders.stet, wording.stet | Choices that aren't confirmed yet, the sorts, and what the table says |
+| fair_play.stet, undo_laws.stet | The proofs that the rival doesn't cheat, and that Undo puts everything back |
+| draft.stet, orders.stet, wording.stet | Choices that aren't confirmed yet and their Undo, the sorts, and what the table says |
 | session.stet, sound.stet | The page's state, and its sounds |
 | views/ | The screens and drawings, each with its styles. The table and a look back share site/felt.css |
 
 The page uses Stet's look, icons, dialog, tabs, toasts, shortcuts, extra/data_table and extra/sortable's `dragging`. It leaves out these parts:
 
 - `Sortable` itself inserts a row and shifts the others, whereas cards here swap between fixed slots.
+- extra/undo has a Redo and forgets steps past a limit, and Undo here has neither. Its steps are also private, so no claim could say what they hold.
 - The ranking is an ordered list and not a data table, since it has no columns and only one order.
-- The notice of a rival's slide isn't a toast, since a toast lies over the page, and they stack.
+- The notice of a rival's slide isn't a toast, since a toast lies over the page.
 - A look back's moments aren't tabs, since those wrap around at the ends, and ten don't fit a phone.
 - There are no tooltips. The buttons have words on them except on a phone, where nothing can hover.

@@ -47,17 +47,26 @@ pub fn Draft.choose_slide(edit self, layout: Layout, slot: Slot) {
 }
 
 pub fn Draft.put_back(edit self) {
+  claim self == (Draft { ..old self, picked: none, slide: none })
+
   @picked = none
   @slide = none
 }
 
 // A move that changed nothing doesn't count.
 pub fn Draft.remember(edit self, before: Slots, after: Slots) {
+  claim @earlier_splits
+    == if after == before { old @earlier_splits } else { (old @earlier_splits) + [before] }
+
   if after != before { @earlier_splits.push(before) }
 }
 
 // The lock-in and a confirmed slide each turn a column, so nothing before them can be taken back.
 pub fn Draft.can_undo(self, phase: Phase) -> Bool {
+  claim result
+    == ((phase == :arranging and @earlier_splits.size > 0)
+      or (phase == :sliding and @slide is not none))
+
   match phase {
     :arranging => not @earlier_splits.is_empty()
     :sliding => @slide is not none
@@ -68,6 +77,21 @@ pub fn Draft.can_undo(self, phase: Phase) -> Bool {
 // Takes back your latest move. A split is saved, so this returns the step that restores it, whereas
 // a slide was only in the draft.
 pub fn Draft.undo(edit self, phase: Phase) -> Step? {
+  spec splits = old @earlier_splits
+  claim never panics
+  claim (self != old self) == old @can_undo(phase)
+  claim if old @can_undo(phase) { @picked is none }
+  claim if phase == :sliding { @slide is none }
+  claim if phase == :arranging and splits.last() is some(latest) {
+    result == :arrange(latest) and @earlier_splits == splits[..splits.size - 1]
+  } else {
+    result is none and @earlier_splits == splits
+  }
+
+  // It never changes a bet or an answer, and nothing that's saved once you've locked in.
+  claim @bets == old @bets and @calls == old @calls
+  claim result is none or phase == :arranging
+
   if not @can_undo(phase) { return none }
   @put_back()
   if phase == :sliding { return none }

@@ -95,9 +95,7 @@ pub fn drop_card(from: Slot, to: Slot) {
 
 fn choose_slide(slot: Slot) {
   layout = @your_layout else return
-  if slot != layout.gap and layout.is_exposed(slot) {
-    explain("An exposed card never moves.")
-  }
+  if slot != layout.gap and layout.is_exposed(slot) { explain("An exposed card never moves.") }
 
   @plan.choose_slide(layout, slot)
 }
