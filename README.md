@@ -62,11 +62,11 @@ The owner has accepted these limits.
 
 ### Proved
 
-Each of these says where its proof stops. None covers a call that panics, or what the page draws.
+These are proved of the game's rules, for any step that doesn't panic. The page around the rules is only tested: that a press, a key or a drag asks for the move that you chose and no other, and that what's drawn and said is what the rules worked out.
 
 **The cards** (dealing.stet, rules/layout.stet, rules/steps.stet, `Game.play`)
 
-- Each hand is one draw of 28 cards from the whole deck. You get the first fourteen and the rival the rest, whatever they are. That the draw is even is only tested.
+- Each hand is one draw of 28 cards from the whole deck. You get the first fourteen and the rival the next fourteen, whatever they are. That the deck has all 52 cards, and that the draw is even, is only tested.
 - Each player always has fourteen different cards and exactly one gap, and no card is held by both. The deal checks that as it runs, and it's proved from there on.
 - An exposed card never moves, and is never hidden again. No step changes which cards a player holds.
 - Arranging puts your cards in the order that you asked for. After the lock-in, only a slide moves a card. Each side then moves one hidden card at most, into its gap, and yours is the one that you chose.
@@ -75,10 +75,10 @@ Each of these says where its proof stops. None covers a call that panics, or wha
 
 **The ranking,** for rows of four cards and of five (rules/ranking_laws.stet)
 
-- A row is put on the best published line that its cards make, and a higher line always wins. The claim's meaning for each line is written apart from the words that the page shows.
+- A row is put on the best published line that its cards make, and a higher line always wins. No claim reads the words in which the page publishes the lines and their tie-breaks.
 - A gap is below any card: whatever card fills it, the row gets stronger.
 - The order of a row's cards doesn't matter.
-- Within a line, the first tie-breaking rank that differs decides. Those ranks are the row's own. The cards that make the hand come first, a larger set before a smaller, and an ace is 1 only at the start of a run. So suits never break a tie. No claim reads the page's words for this.
+- Within a line, ranks are compared in turn, and the first difference decides. The cards that make the hand come first, a larger set before a smaller, and then the rest. An ace is 1 only at the start of a run. Suits never break a tie.
 
 **The chips** (rules/pots.stet, rules/hand.stet, game.stet)
 
@@ -90,23 +90,27 @@ Each of these says where its proof stops. None covers a call that panics, or wha
 
 **The rival** (fair_play.stet, dealing.stet, rival/banter.stet)
 
-- It bets using only its own cards and those exposed, besides the chips on the table. For a given seed, a step plays the same bets and slide for it whatever you have face down, and whatever you bet or slide in that step. Its calls may depend on your bets, but not on your hidden cards.
-- It lays out the cards that it was dealt, in a way that depends only on them and its seed.
-- That seed, for a layout or a bluff, is drawn for each move, and apart from the shuffle's. That the browser's random numbers are independent is assumed.
-- The occasion for its remark and its expression depends on neither side's hidden cards, so it's never a tell.
+- It bets, calls and slides using only its own cards, those exposed and the chips on the table. With the same random numbers, it does the same whatever you have face down.
+- Its bet or slide doesn't depend on the one that you make at the same moment. It sees your bets only when it has to call or fold.
+- It lays out the cards that it was dealt, going only by them and its random numbers.
+- Those numbers are drawn afresh for each move, and apart from the shuffle's. That the browser's random numbers are independent is assumed.
+- What prompts its remark and its expression depends on neither side's hidden cards, so it's never a tell.
 
 **Undo** (draft.stet, undo_laws.stet)
 
-- Each split that it's given to remember is kept, with no limit, unless the move changed nothing. Until the lock-in, it asks for the latest of them and forgets just that one. That the page gives it each move, makes the one that it asks for, and clears them at the right times, is only tested.
-- Arranging your cards as they lay before a move gives back the match exactly as it was, with the same chips, the same cards for the rival, and the same record.
-- After a wager, one Undo shows your cards as they lay before any slide that you tried. Once you've locked in, it never asks for a change to the saved match.
-- It puts down a card that you've picked up, and never changes a bet or an answer. With no move to take back, it changes nothing.
+These cover Undo's own step. That the page notes each of your moves, forgets them at the right times, and does nothing else when you press Undo, is only tested.
+
+- Until the lock-in, Undo takes back the latest move that was noted, and just that one. There's no limit, and a move that changed nothing isn't noted.
+- Taking back a swap, a sort or Suggest gives back the match exactly as it was, with the same chips, the same cards for the rival, and the same record.
+- After a wager, one Undo puts your cards as they lay before any slide that you tried. Once you've locked in, it never changes the saved match.
+- When it takes a move back, it also puts down a card that you've picked up. With no move to take back, it changes nothing.
+- It never changes a bet or an answer.
 
 **A look back** (rules/history.stet, `Game.history`, looking_back/)
 
-- A hand's history gets the hand just as it stood after the lock-in, each wager's last answer and each slide. No move rewrites a history, and none begins after the lock-in.
-- A history is given out only for a hand that has reached its showdown. It ends with the outcomes and the chips that the match counts for that hand. That the page opens the hand that you chose is only tested.
-- There's one moment for each entry, in order, and then the result. Each has that entry's cards and stacks, except that a wager has the cards as they lay when it began. The pots are paid only at the result.
+- A hand's history records the table just as it stood after the lock-in, each wager and each slide. No move rewrites a history, and none begins after the lock-in.
+- Only a hand that has reached its showdown can be looked back at. Its history ends with the outcomes and the chips that the match counts for that hand.
+- There's one moment for each entry in the history, in order, and then the result. Each has that entry's cards and stacks, except that a wager has the cards as they lay when it began. The pots are paid only at the result.
 - Who is ahead, the bets, calls and folds, both marks, each slide's card and places, and "secret" all follow the rules above.
 - Your best slide is legal, no legal choice nets more, equals are preferred in the order above, and the margin is the difference in their nets.
 - No layout of your fourteen cards nets more than the best split. One is given only if it beats your final rows, and it has just your cards. That its rows share no card is checked on every call.
@@ -114,9 +118,10 @@ Each of these says where its proof stops. None covers a call that panics, or wha
 
 **What's saved** (app.stet, career.stet, session.stet)
 
-- A move starts a match when none is unfinished, takes one legal step, deals the next hand after a showdown, or leaves. It's dropped if the saved match isn't the one that its handler names. That this is the one that you were looking at, and that the move is the one that you chose, is only tested.
-- Each match is counted once, against its own rival, by the move that ends it. Leaving early is a loss.
-- No handler saves anything except through `session.save` and the mute button's `sound.toggle`. That those few lines save one move, or the muting, and nothing else, is only tested. Claims about a page are experimental in Stet.
+- A move starts a match when none is unfinished, takes one legal step, deals the next hand after a showdown, or leaves.
+- A move that was chosen for a match that has since changed is dropped. That the page checks against the match that you were looking at is only tested.
+- Each match is counted once, against its own rival, by the move that ends it. Leaving early is a loss. That your record survives a reload, or a match that can't be read, is only tested.
+- The page saves in just two places: `session.save` for a move, and `sound.toggle` for the muting. That those few lines save nothing else is only tested. Claims about a page are experimental in Stet.
 
 ### Checked as it runs
 
