@@ -91,7 +91,7 @@ These are proved of the game's rules, for any step that doesn't panic. The page 
 **The rival** (fair_play.stet, dealing.stet, rival/banter.stet)
 
 - It bets, calls and slides using only its own cards, those exposed and the chips on the table. With the same random numbers, it does the same whatever you have face down.
-- Its bet or slide doesn't depend on the one that you make at the same moment. It sees your bets only when it has to call or fold.
+- Its bet or slide doesn't depend on the one that you make at the same moment. Whether it then calls or folds may depend on your bets.
 - It lays out the cards that it was dealt, going only by them and its random numbers.
 - Those numbers are drawn afresh for each move, and apart from the shuffle's. That the browser's random numbers are independent is assumed.
 - What prompts its remark and its expression depends on neither side's hidden cards, so it's never a tell.
