@@ -31,3 +31,25 @@ All of it was on the built site, in Chromium.
 - Two tabs, a resignation after the other tab had moved, a full storage that's then freed, and damaged saves. A history with an entry from another hand loads, as README.md warns, and its look back shows slides that never happened.
 - The bar, the summary and the repeated message of the last ticket. The first two fit 320 px, and the message shows once.
 - Seven slips, planted in a scratch copy. `stet prove` refused a save from a look back, and one from closing the summary. It passed an Undo that clears your bets and confirms a step, a main button that ignores your folds, a record that's dropped with an unreadable match, a deck of two suits, and a look back that colors a row for the wrong winner. I didn't run the tests on those.
+
+## 2027-01-08, at 8769565
+
+No new bug was found. This review looked where the one above didn't. The code hasn't changed since, so that one's two bugs and three questions still stand.
+
+### For the owner to decide
+
+- **A phone on its side never shows your three rows together.** At 844 × 390 the table is 940 px tall, and opens on just the top row, with the bar out of sight. A finger's drag doesn't scroll the page, so it can't take a card from the top row to the bottom one. Choosing two cards needs no drag.
+- **Large text doesn't fit a narrow screen.** With the browser's font size at 24 px, a 390 px screen scrolls 52 px sideways against Prudence. Her name and the summary's Total column are then cut off. At 1280 × 720 it fits, except that "Bottom pot" touches a card when that pot is 44.
+
+### What was tried
+
+It was on the built site in Chromium, except for the rivals' play, which ran as tests in a scratch copy.
+
+- **The best split,** in 240 look backs, against a separate ranking and a search of every split. Many deals had only seven ranks, or the same ranks on both sides, to force big hands and ties. Both nets always agreed. Each of the 213 splits that were shown had just your cards, and netted what it said.
+- **Short stacks:** 48 hands in which one side began with 10 to 25 chips, which met every limit from 0 to 8. The chips added up, and the 19 that ended a match early were each counted once.
+- **The deal:** 780 matches begun and resigned. No deal came twice, both sides got all 52 cards about evenly, and the record had 780 losses.
+- **The rivals:** 240 matches in which you press Suggest and always bet the limit, on every row or just the top. That won at most 13 of 40 against any rival. In 1,200 more hands, Prudence never folded four of a kind or better, and none of her 530 last bets of 8 that reached the showdown lost to the cards that you'd already shown.
+- **Storage:** a whole match with storage blocked, which warns and plays on. Storage cleared or the sound muted in another tab, and the Back button after another tab had moved.
+- **Touch and the mouse:** shaky taps, a long press, a second finger, a cancelled touch, the right button, and keys in the middle of a drag. R opens the ranking without letting go of the card, so the drop still swaps it.
+- **The keyboard:** Tab never put the focus behind the bar, at four sizes. Also the keys behind the summary, a held Enter, Escape from a dialog with a slide chosen, the number pad, and a French keyboard, where 1 to 3 need Shift.
+- **The look:** long hand names in eleven windows from 320 to 2560 px wide, and high contrast. At 320 px the widest summary shows all five columns, though it can be nudged 4 px sideways.
