@@ -1,6 +1,7 @@
 // Helpers for the page tests.
 import json
 import test_tabs { BrowserTab, css, open_blank_tab, wait }
+import ./looking_back/histories { folded_hand, latest }
 import ./rules/cards { Suit }
 import ./rules/hand { Hand }
 import ./rules/history { History }
@@ -9,8 +10,12 @@ import ./session { storage_key }
 
 // Opens the page at this hand, as if it had been saved there.
 pub fn open_at(hand: Hand, rival: Str = "prudence") -> BrowserTab {
+  open_saved(saved_at(hand, rival: rival))
+}
+
+fn open_saved(saved: Str) -> BrowserTab {
   tab = open_blank_tab()
-  tab.store(:local, storage_key, saved_at(hand, rival: rival))
+  tab.store(:local, storage_key, saved)
   tab.visit("/")
   tab
 }
@@ -34,10 +39,21 @@ pub fn open_after(history: History, rival: Str = "dex") -> BrowserTab {
     history,
   )
 
-  tab = open_blank_tab()
-  tab.store(:local, storage_key, saved)
-  tab.visit("/")
-  tab
+  open_saved(saved)
+}
+
+// Opens the page at the fifth hand's showdown against Dex, when you've folded every row of every
+// hand. The first `forgotten` hands have no look back.
+pub fn open_last_showdown(forgotten: Int = 0) -> BrowserTab {
+  histories = List.filled_by(5, i => folded_hand(your_chips: 100 - 10 * i))
+  saved = json.fill(
+    `{"game": {"rival": "dex", "hand": ?, "earlier_hands": ?, "histories": ?}}`,
+    latest(histories[4]),
+    histories[..4].map(history => latest(history).outcomes()),
+    List.filled_by(5, i => if i < forgotten { History() } else { histories[i] }),
+  )
+
+  open_saved(saved)
 }
 
 // Looks back at this history, and steps to a moment, counting from 1.

@@ -2,7 +2,7 @@
 import ../rules/hand { Calls, Hand }
 import ../rules/history { History }
 import ../rules/layout { Slot }
-import ../rules/pots { Bets }
+import ../rules/pots { Bets, Chips }
 import ../rules/samples { checked_to, hand_of }
 
 const dex_sample = "5d 6s 7s 8d 9c  Tc Ts 4c -- Kd  Js 3c 6d Ac Td"
@@ -47,8 +47,9 @@ pub fn eventful_hand() -> History {
 }
 
 // You split your cards badly, and fold every row at the first wager.
-pub fn folded_hand() -> History {
-  var history = locked_in("Qs Qd 7c 7d 3s  8c 8s Jd 5c --  Ah Kh 2h 9h 4h", dex_sample)
+pub fn folded_hand(your_chips: Chips = 100) -> History {
+  hand = hand_of("Qs Qd 7c 7d 3s  8c 8s Jd 5c --  Ah Kh 2h 9h 4h", dex_sample, your_chips)
+  var history: History = [checked_to(1, hand)]
   wager(edit history, [0; 3], [2; 3], calls: [false; 3])
   history
 }
