@@ -1,7 +1,8 @@
 // A tap can put another button under the finger, and a second tap there mustn't press it unseen.
-import test_tabs { BrowserTab, css, open_tab, wait }
+import test_tabs { BoundingBox, BrowserTab, css, open_tab, wait }
 import ./rules/samples { checked_to, hand_in, hand_of }
-import ./table_helpers { confirm, drawn_rows, open_at, open_last_showdown, prompt }
+import ./session { storage_key }
+import ./table_helpers { confirm, drawn_rows, open_at, open_last_showdown, prompt, saved_at }
 
 with test_tabs
 
@@ -90,4 +91,146 @@ test "Leave ignores taps for a second after a look back closes" {
   expect tab.is_visible("Finish the match") and tab.count(css(".progress button")) == 5
   tab.tap("Leave")
   expect tab.is_visible("Choose your rival")
+}
+
+// A click just before the second is up does nothing, and one just after it does what it says.
+fn expect_wait_of_a_second(tab: BrowserTab, label: Str) {
+  before = tab.screen()
+  wait(950ms)
+  tab.click(label)
+  wait(100ms)
+  expect tab.screen() == before
+  tab.click(label)
+  expect tab.screen() != before
+}
+
+test "Lock in waits for a second after a deal by a key, or in another tab" {
+  set_time_limit(120s)
+  tab = open_at(hand_in(:showdown))
+  tab.click("Mute")
+  if each(true, false) { tab.press("n") } else { open_tab("/").click("Deal hand 2") }
+  expect_wait_of_a_second(tab, "Lock in")
+}
+
+test "it waits when Play finds that another tab has dealt already" {
+  tab = open_tab("/")
+  tab.store(:local, storage_key, saved_at(hand_of()), is_heard: false)
+  tab.click("Play Dex")
+  expect_wait_of_a_second(tab, "Lock in")
+}
+
+test "it doesn't wait after a move of the cards, in this tab or another" {
+  tab = open_at(hand_of())
+  tab.click("Mute")
+  mover = if each(true, false) { tab } else { open_tab("/") }
+  mover.click("By rank")
+  tab.click("Lock in")
+  expect prompt(tab)[0] == "Wager 1 of 4"
+}
+
+test "the summary's buttons wait each time that it opens, but not for a key" {
+  set_time_limit(120s)
+  (tab, label) = (open_last_showdown(), each("Rematch", "Choose a rival"))
+  confirm(tab, "Finish the match")
+  tab.press("escape")
+  tab.press("n")
+  if each(true, false) { expect_wait_of_a_second(tab, label) } else { tab.press_in(label, "enter") }
+  expect tab.count(css("dialog, .progress button")) == 0
+}
+
+test "Leave waits for a second after any dialog closes, however that's done, but not for a key" {
+  set_time_limit(120s)
+  (opener, closer) = each(
+    ("Look back", "Close"),
+    ("Look back at hand 1, −10", "Close"),
+    ("Rules", "Close"),
+    ("Finish the match", "Rematch"),
+    ("Leave", "Keep playing"),
+  )
+
+  tab = if opener == "Leave" { open_at(hand_of()) } else { open_last_showdown(forgotten: 1) }
+  confirm(tab, opener)
+  if each(true, false) { tab.click(closer) } else { tab.press("escape") }
+  if each(true, false) {
+    expect_wait_of_a_second(tab, "Leave")
+  } else {
+    tab.press_in("Leave", "enter")
+  }
+
+  expect tab.is_visible("Resign") or tab.is_visible("Choose your rival")
+}
+
+// The screens on which a match could be lost, or a hand dealt, and the buttons to tap on each. A
+// tap on one that's behind a dialog closes that.
+table Screen    | buttons: Str {
+  lobby         | "button"
+  showdown      | "#dock button"
+  last_showdown | "header button, #dock button"
+  rules         | "dialog button"
+  look_back     | "dialog button"
+  summary       | "dialog .row button"
+  no_look_back  | ".no-look-back button, dialog .row button"
+  toast         | ".toast button"
+}
+
+fn open_screen(screen: Screen, width: Int, height: Int) -> BrowserTab {
+  tab = match screen {
+    :lobby => open_tab("/")
+    :showdown => open_at(hand_in(:showdown))
+    else => open_last_showdown(forgotten: if screen == :no_look_back { 5 } else { 0 })
+  }
+
+  tab.set_frame_rate(4)
+  tab.resize(width, height)
+  if screen == :rules { confirm(tab, "Rules") }
+  if screen == :look_back { confirm(tab, "Look back") }
+  if screen is :summary | :no_look_back {
+    confirm(tab, "Finish the match")
+    tab.focus("Rematch")
+  }
+
+  if screen == :no_look_back { confirm(tab, "Look back at hand 5") }
+  if screen == :toast {
+    ended = tab.stored(:local, storage_key)
+    tab.store(:local, storage_key, saved_at(hand_of()))
+    tab.store(:local, storage_key, ended, is_heard: false)
+    confirm(tab, "By rank")
+  }
+
+  tab
+}
+
+// Taps the middle of what two boxes share, whatever is on top there.
+fn tap_between(tab: BrowserTab, a: BoundingBox, b: BoundingBox) {
+  x = (max(a.x, b.x) + min(a.x + a.width, b.x + b.width)) / 2.0
+  y = (max(a.y, b.y) + min(a.y + a.height, b.y + b.height)) / 2.0
+  top = css(if tab.count(css("dialog")) == 0 { "html" } else { "dialog:last-of-type" })
+  corner = tab.bounding_box(top)
+  tab.finger_down(top, x - corner.x, y - corner.y)
+  tab.finger_up()
+}
+
+test "whatever a tap puts under the finger, a second tap locks in no deal and discards no match" {
+  set_time_limit(120s)
+  (screen, (width, height)) = (each(Screen.all), each((390, 664), (844, 390)))
+  tab = open_screen(screen, width, height)
+  index = each(0..tab.count(css(screen.buttons)))
+
+  // A button that's out of sight is brought to the foot of the screen.
+  unscrolled = tab.bounding_boxes(css(screen.buttons))[index]
+  below = unscrolled.y + unscrolled.height + 10.0 - F64(height)
+  if below > 0.0 and tab.count(css("dialog")) == 0 { tab.scroll_by(css("html"), 0.0, below) }
+
+  wait(1s)
+  place = tab.bounding_boxes(css(screen.buttons))[index]
+  tap_between(tab, place, place)
+  wait(900ms)
+
+  (was_splitting, look_backs) = (is_splitting(tab), tab.count(css(".progress button")))
+  for button in tab.bounding_boxes(css("button")) {
+    if button.overlaps(place) { tap_between(tab, place, button) }
+  }
+
+  if was_splitting { expect is_splitting(tab) }
+  expect tab.count(css(".progress button")) >= look_backs
 }
