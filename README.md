@@ -26,6 +26,7 @@ SPEC.md leaves these open, or can be read another way.
 - A fold gives up one row, whose hidden cards can still be borrowed. If all three are folded, the hand ends.
 - Tabs share one match. A move in one clears what you'd chosen in the others. If you confirm a move or a resignation for a match that has since moved on, it's dropped and the page says so.
 - A held key counts once, and the main button ignores a second press for half a second.
+- A tap can put another button under your finger, so some ignore taps and clicks for one second: Lock in after a deal, even another tab's; Rematch and Choose a rival after the summary opens, or "no look back" closes over it; and Leave after a dialog closes or a toast is tapped. An ignored press isn't kept, and doesn't lengthen the wait. Keys never wait.
 - If the saved match can't be read, the page says so and keeps your record. That match isn't counted.
 - A sort or Suggest replaces your split at once. A bet or slide that you haven't confirmed isn't kept over a reload.
 - One message at a time says why a card can't move. A new one replaces the last.
@@ -37,6 +38,7 @@ The owner has accepted these limits.
 - The saved match has the rival's cards in it, for anyone who reads or edits the browser's storage.
 - A browser that's killed can lose a minute of moves, and one whose storage is full keeps none, though the page says so. The match then goes back to its last save.
 - If two tabs move within a few milliseconds, one move may replace the other.
+- A second tap that comes after that one second counts as meant, so it can lock in a hand or discard a finished match.
 
 ### Undo
 
@@ -136,6 +138,7 @@ These cover Undo's own step. That the page notes each of your moves, forgets the
 - Until the showdown, the page's text, the rival's slots and its expression are the same whatever it has face down.
 - The rivals play sensibly, and beat a player who bets at random.
 - What the page shows and does: its cards and figures, dragging, the keys, small windows, saving, a damaged save, and a second tab, even one that's behind.
+- A second tap within a second locks in no new deal, and discards no match. That's tried on the buttons around a deal and a match's end, on a phone held either way.
 - Undo's button and keys, that it lets go of a drag, and that it never erases another tab's move. After generated moves, each Undo brings back just what was saved before.
 - What a look back says and draws, its keys, that your choices outlast it, and that it fits a phone. Acting out what it says was done plays the same match.
 - A match that was saved before look backs existed plays on.
@@ -152,7 +155,7 @@ How the sounds sound isn't tested, and nor are the colors. The best split was ti
 | dealing.stet, game.stet, career.stet | The deal, a match, your record of matches, and the moves that change them |
 | fair_play.stet, undo_laws.stet | The proofs that the rival doesn't cheat, and that Undo puts everything back |
 | draft.stet, orders.stet, wording.stet | Choices that aren't confirmed yet and their Undo, the sorts, and what the table says |
-| session.stet, sound.stet | The page's state, and its sounds |
+| session.stet, second_taps.stet, sound.stet | The page's state, the buttons that wait a second, and its sounds |
 | views/ | The screens and drawings, each with its styles. The table and a look back share site/felt.css |
 
 The page uses Stet's look, icons, dialog, tabs, toasts, shortcuts, extra/data_table and extra/sortable's `dragging`. It leaves out these parts:

@@ -1,6 +1,7 @@
 import widgets/dialog
 import widgets/toasts
 import ./career { Career }
+import ./second_taps
 import ./session
 import ./sound
 import ./views/card_table { CardTable }
@@ -32,6 +33,7 @@ view Page() {
     }
     <Help/>
     <dialog.ConfirmDialog/>
-    <toasts.ToastList/>
+    // A toast's × can lie over Leave.
+    <toasts.ToastList on.pointerup={second_taps.note_shown(:leave)}/>
   </div>
 }

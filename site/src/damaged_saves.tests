@@ -42,7 +42,7 @@ test "whatever is wrong with a saved match, it's loaded or you're told, and your
     expect is_loaded != (tab.count(css(".alert")) == 1)
     if is_loaded {
       tab.click("Leave")
-      tab.click("Resign")
+      confirm(tab, "Resign")
     }
 
     expect tab.texts(css("article small"))[2] == "Won 3, lost 2, drawn 1"

@@ -48,7 +48,8 @@ test "in any phase, two clicks within half a second are one step, and a later cl
     expect state_of(tab) == clicked
   }
 
-  wait(70ms)
+  // After a deal, Lock in waits until a whole second has passed.
+  wait(if tab.is_visible("Lock in") { 520ms } else { 70ms })
   tab.click(css("#advance"))
   expect state_of(tab) != clicked
 }

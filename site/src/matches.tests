@@ -72,7 +72,7 @@ test "exactly the antes are enough to play on, and a chip less isn't" {
 test "leaving a match asks first, and counts as a loss" {
   tab = open_at(hand_of())
   tab.click("Leave")
-  tab.click("Keep playing")
+  confirm(tab, "Keep playing")
   expect tab.is_visible("Lock in")
   tab.click("Leave")
   tab.click("Resign")

@@ -13,6 +13,7 @@ import ./rules/layout { Row, Slot, Slots }
 import ./rules/pots { Chips }
 import ./rules/showdown { total_gain }
 import ./rules/steps { Step }
+import ./second_taps
 import ./sound { Cue }
 import ./wording { describe_filled_gap }
 
@@ -42,6 +43,22 @@ live your_layout = @current.map(game => game.hand.sight(:you).own)
 pub live lifted = if @plan.slide is none { @plan.picked } else { @your_layout?.gap }
 
 pub live can_undo = @phase is some(now) and @plan.can_undo(now)
+
+// The cards that you're splitting, in whatever order.
+live dealt = if @phase == :arranging {
+  @your_layout.map(layout => Set.of(layout.cards()))
+} else {
+  none
+}
+
+// The deal may be another tab's.
+task watch_deals {
+  loop {
+    before = copy @dealt
+    await until @dealt != before
+    second_taps.note_shown(:lock_in)
+  }
+}
 
 pub fn start(rival: Rival) { _ = make(:start(rival), @current) }
 
@@ -152,6 +169,7 @@ pub action advance() {
     _ = make(:deal_next, @current)
   } else {
     @shows_summary = true
+    second_taps.note_shown(:in_summary)
   }
 
   await sleep(double_click_time)

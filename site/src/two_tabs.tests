@@ -1,5 +1,5 @@
 // Tabs share one saved match. A tab that has been asleep may act before it hears of a change.
-import test_tabs { BrowserTab, css, open_tab }
+import test_tabs { BrowserTab, css, open_tab, wait }
 import ./rules/samples { checked_to, hand_of, near_flush, weak_rows }
 import ./session { storage_key }
 import ./table_helpers { confirm, drawn_rows, open_at, prompt, saved_at }
@@ -31,6 +31,7 @@ test "a tab that's behind can't bring back a match that has been counted" {
 
   tab.store(:local, storage_key, before)
   save_behind(tab, resigned)
+  wait(1s)
   confirm(tab, "Lock in")
   expect records(tab) == ["Not played yet", "Won 0, lost 1", "Not played yet"]
 }
@@ -60,7 +61,7 @@ test "two tabs that resign at once lose one match, and not the next one too" {
   second.click("Leave")
   second.click("Resign")
   second.click("Play Dex")
-  first.click("Resign")
+  confirm(first, "Resign")
   expect first.is_visible("Lock in")
   second.click("Leave")
   second.click("Resign")

@@ -1,6 +1,7 @@
 // The bar below the table, which says what to do next and has the buttons for it.
 import ../game { Game }
 import ../orders { Order }
+import ../second_taps
 import ../session
 import ../wording { prompt_for }
 import ./commands
@@ -8,6 +9,10 @@ import ./look_back
 
 pub view Dock(game: Game) {
   prompt = prompt_for(game, session.plan)
+
+  fn advance(press: PointerEvent) {
+    if session.phase != :arranging or second_taps.is_meant(press, :lock_in) { session.advance() }
+  }
 
   <footer id="dock">
     <div class="prompt" role="status">
@@ -24,7 +29,7 @@ pub view Dock(game: Game) {
       } else if game.hand.phase == :showdown {
         <button on.click={look_back.open(game, game.hand_number())}>"Look back"</button>
       }
-      <button class="primary" id="advance" on.click={session.advance()}>{prompt.button}</button>
+      <button class="primary" id="advance" on.click={advance(event)}>{prompt.button}</button>
     </div>
   </footer>
 }

@@ -6,6 +6,7 @@ import ../game { Game }
 import ../looking_back/scene { scenes_of }
 import ../rival/characters { Rival }
 import ../rules/history { History }
+import ../second_taps
 import ./past_table { PastTable }
 
 data Finished { number: Int, history: History? }
@@ -19,6 +20,12 @@ pub fn open(game: Game, number: Int) {
 }
 
 fn close() { @chosen = none }
+
+// Unlike a look back's own Close, this one can lie over the summary's buttons.
+fn close_no_look_back() {
+  close()
+  second_taps.note_shown(:in_summary)
+}
 
 // Another tab may have left the match, or replaced it.
 fn Finished.is_in(self, game: Game) -> Bool {
@@ -41,10 +48,10 @@ pub view LookBack(game: Game) {
   if hand.history is some(history) {
     <Moments number={hand.number} history={history} rival={game.rival}/>
   } else {
-    <dialog.Dialog class="no-look-back" aria-label="No look back" on.close={close()}>
+    <dialog.Dialog class="no-look-back" aria-label="No look back" on.close={close_no_look_back()}>
       <h2>"Hand {hand.number} has no look back"</h2>
       <p>"It was locked in before this page began to keep them."</p>
-      <button class="primary" on.click={close()}>"Close"</button>
+      <button class="primary" on.click={close_no_look_back()}>"Close"</button>
     </dialog.Dialog>
   }
 }

@@ -5,6 +5,7 @@ import extra/data_table
 import widgets/dialog
 import ../game { Game }
 import ../rules/showdown { Outcome, total_gain }
+import ../second_taps { is_meant }
 import ../session
 import ../wording { signed }
 import ./look_back
@@ -31,8 +32,15 @@ pub view Summary(game: Game) {
       <Ledger results={game.results()} on.choose={look_back.open(game, value)}/>
       <p>"Choose a hand to look back at it."</p>
       <div class="row">
-        <button on.click={session.leave()}>"Choose a rival"</button>
-        <button class="primary" on.click={session.start(game.rival)}>"Rematch"</button>
+        <button on.click={if is_meant(event, :in_summary) { session.leave() }}>
+          "Choose a rival"
+        </button>
+        <button
+          class="primary"
+          on.click={if is_meant(event, :in_summary) { session.start(game.rival) }}
+        >
+          "Rematch"
+        </button>
       </div>
     </div>
   </dialog.AlertDialog>

@@ -1,5 +1,6 @@
 // The bar along the top of every screen.
 import icons { Icon }
+import ../second_taps { is_meant }
 import ../session
 import ../sound
 import ./help
@@ -15,7 +16,9 @@ pub view TopBar() {
       <Tool label={if sound.is_muted { "Unmute" } else { "Mute" }} on.click={sound.toggle()}>
         <Icon name={if sound.is_muted { icons.volume_x } else { icons.volume_2 }}/>
       </Tool>
-      <Tool label="Leave" on.click={session.leave()}><Icon name={icons.log_out}/></Tool>
+      <Tool label="Leave" on.click={if is_meant(event, :leave) { session.leave() }}>
+        <Icon name={icons.log_out}/>
+      </Tool>
     }
   </header>
 }
