@@ -29,6 +29,7 @@ SPEC.md leaves these open, or can be read another way.
 - A tap can put another button under your finger, so some ignore taps and clicks for one second: Lock in after a deal, even another tab's; Rematch and Choose a rival after the summary opens, or "no look back" closes over it; and Leave after a dialog closes or a toast is tapped. An ignored press isn't kept, and doesn't lengthen the wait. Keys never wait.
 - If the saved match can't be read, the page says so and keeps your record. That match isn't counted.
 - A sort or Suggest replaces your split at once. A bet or slide that you haven't confirmed isn't kept over a reload.
+- In a window that's at most 500 px tall and at least 560 wide, such as a phone on its side, the three rows and the bar fit in view together, once what's above them is scrolled away. That takes a height of 325 px and the usual font size.
 - One message at a time says why a card can't move. A new one replaces the last.
 - A rival's slide into an exposed gap gets one notice, in the bar, until your next step. It names the row that was filled, and never the one that lent the card.
 - Your exposed cards are blue and have an eye. Only a row that lost at the showdown is greyed.
@@ -137,7 +138,7 @@ These cover Undo's own step. That the page notes each of your moves, forgets the
 - The page lists the table that the code ranks by. The tie-breaks agree with a slow model for every choice of ranks, suited or not, and the categories of all hands of either size have the known counts.
 - Until the showdown, the page's text, the rival's slots and its expression are the same whatever it has face down.
 - The rivals play sensibly, and beat a player who bets at random.
-- What the page shows and does: its cards and figures, dragging, the keys, small windows, saving, a damaged save, and a second tab, even one that's behind.
+- What the page shows and does: its cards and figures, dragging, the keys, small windows, a phone on its side, saving, a damaged save, and a second tab, even one that's behind.
 - A second tap within a second locks in no new deal, and discards no match. That's tried on the buttons around a deal and a match's end, on a phone held either way.
 - Undo's button and keys, that it lets go of a drag, and that it never erases another tab's move. After generated moves, each Undo brings back just what was saved before.
 - What a look back says and draws, its keys, that your choices outlast it, and that it fits a phone. Acting out what it says was done plays the same match.

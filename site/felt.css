@@ -54,7 +54,7 @@
 }
 
 /* On a narrow screen the rival's row goes above yours, and the pot beside them both. */
-@media (width < 860px) {
+@media (width < 860px) or (height <= 500px) {
   .felt {
     --card-width: min((100vw - 142px) / 5.32, 68px);
     --inset: 6px;
@@ -84,4 +84,22 @@
   .lane button { scroll-margin-bottom: 11rem }
 
   .middle { gap: 6px; padding: 0 0 var(--inset) 8px }
+}
+
+/* On a phone on its side, the three lanes and the bar share the window's height. */
+@media (width >= 35em) and (height <= 500px) {
+  .felt {
+    --bar-height: 5rem;
+    --card-width: min((100vw - 14.5rem) / 10.64, (var(--lane-height) - var(--inset) - var(--caption)) / 1.4);
+    --inset: 4px;
+    --your-top: var(--inset);
+    --lane-height: max(4.75rem, (100dvh - var(--bar-height) - 4 * var(--lane-gap)) / 3);
+    --lane-gap: 4px;
+
+    gap: var(--lane-gap);
+  }
+
+  .lane { grid-template: "yours middle rivals" 100% / var(--row-width) 13.5rem var(--row-width) }
+  .lane .holding::before { content: none }
+  .middle { padding-inline: 6px }
 }

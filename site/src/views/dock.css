@@ -18,7 +18,7 @@ p { color: var(--soft); font-size: 0.93rem; line-height: 1.35 }
 button { min-height: 46px; white-space: nowrap }
 .primary { min-width: min(2 * var(--card-width), 170px); font-size: 1rem }
 
-@media (width < 860px) {
+@media (width < 860px) or (height <= 500px) {
   footer { flex-direction: column; align-items: stretch; padding: 8px 10px 10px }
   h2 { font-size: 1.1rem }
   p { min-height: 2.7em; font-size: 0.8rem }
@@ -36,4 +36,12 @@ button { min-height: 46px; white-space: nowrap }
 
 @media (width < 860px) and (height > 500px) {
   footer { position: sticky; bottom: 0; z-index: 5 }
+}
+
+/* On a phone on its side, the bar has the same height at every step, so nothing needs scrolling to. */
+@media (width >= 35em) and (height <= 500px) {
+  footer { flex-direction: row; align-items: center; gap: 10px; min-height: var(--bar-height); padding: 2px 10px }
+  h2 { font-size: 1rem; line-height: 1.2 }
+  p { min-height: 0; line-height: 1.1 }
+  .primary { min-width: 6rem }
 }

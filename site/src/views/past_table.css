@@ -76,3 +76,8 @@ figcaption b { color: var(--cream) }
   figcaption { flex: 1; min-width: 0; font-size: 0.8rem }
   figcaption b { display: block }
 }
+
+@media (width >= 35em) and (height <= 500px) {
+  .lane { grid-template-rows: auto }
+  .story { min-height: 84px }
+}
