@@ -1,6 +1,6 @@
-import test_tabs { BrowserTab, css, wait }
+import test_tabs { BoundingBox, BrowserTab, css, wait }
 import ./rules/hand { Phase }
-import ./rules/samples { checked_to, hand_in, hand_of }
+import ./rules/samples { checked_to, hand_in, hand_of, near_flush, weak_rows }
 import ./table_helpers { drawn_rows, open_at }
 
 with test_tabs
@@ -84,6 +84,31 @@ test "a card that's let go over the bar doesn't swap with one behind it" {
   expect tab.count(css(".carried")) == 1
   tab.pointer_up()
   expect drawn_rows(tab) == as_dealt
+}
+
+// The dragged card is drawn a little larger, so this compares middles.
+fn is_carried_over(tab: BrowserTab, place: BoundingBox) -> Bool {
+  card = tab.bounding_box(css(".carried"))
+  (card.x + card.width / 2.0 - place.x - place.width / 2.0).abs() < 1.0
+    and (card.y + card.height / 2.0 - place.y - place.height / 2.0).abs() < 1.0
+}
+
+test "a dragged card stays under the pointer when the page scrolls, and lands where it's drawn" {
+  tab = open_at(hand_of(near_flush, weak_rows), rival: "dex")
+  tab.resize(800, 600)
+  wait(1s)
+  tab.point_at("three of spades", 10.0, 10.0)
+  tab.pointer_down()
+  for card in ["four of hearts", "nine of hearts"] { tab.point_at(card, 10.0, 10.0) }
+  held_at = tab.bounding_box("nine of hearts")
+  expect is_carried_over(tab, held_at)
+  tab.scroll_by("nine of hearts", 0.0, 240.0)
+  expect tab.bounding_box("nine of hearts").y == held_at.y - 240.0 and is_carried_over(tab, held_at)
+
+  tab.point_at("your gap", 10.0, 10.0)
+  expect is_carried_over(tab, tab.bounding_box("your gap"))
+  tab.pointer_up()
+  expect drawn_rows(tab) == ["Ah Kh -- 9h 4h", "Qs Qd 7c 7d 2h", "8c 8s Jd 5c 3s"]
 }
 
 test "each card is drawn over its own slot, on a desk and on a phone" {
