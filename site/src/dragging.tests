@@ -111,6 +111,58 @@ test "a dragged card stays under the pointer when the page scrolls, and lands wh
   expect drawn_rows(tab) == ["Ah Kh -- 9h 4h", "Qs Qd 7c 7d 2h", "8c 8s Jd 5c 3s"]
 }
 
+type Jolt = still | wheel_down | wheel_to_the_end | wheel_back | narrower_window
+
+fn jolt(tab: BrowserTab, kind: Jolt) {
+  match kind {
+    :still => {}
+    :wheel_down => tab.scroll_by(css("html"), 0.0, 90.0)
+    :wheel_to_the_end => tab.scroll_by(css("html"), 0.0, 2000.0)
+    :wheel_back => tab.scroll_by(css("html"), 0.0, -50.0)
+    :narrower_window => tab.resize(400, 600)
+  }
+
+  wait(100ms)
+}
+
+// The pointer keeps hold of the same point of the card, which is 10 pixels in from its corner.
+fn expect_held_at(tab: BrowserTab, x: F64, y: F64) {
+  size = tab.bounding_box(css("#slot-0"))
+  expect is_carried_over(tab, BoundingBox { ..size, x: x - 10.0, y: y - 10.0 })
+}
+
+test "however the table moves under a drag, the card is at the pointer, and lands on the slot there" {
+  set_time_limit(120s)
+  tab = open_at(hand_of())
+  tab.resize(800, 600)
+  wait(1s)
+  tab.point_at("four of spades", 10.0, 10.0)
+  tab.pointer_down()
+  tab.point_at("king of hearts", 10.0, 10.0)
+  start = tab.bounding_box("king of hearts")
+  for kind in [each(Jolt.all), each(Jolt.wheel_back, Jolt.wheel_down)] {
+    jolt(tab, kind)
+    expect_held_at(tab, start.x + 10.0, start.y + 10.0)
+  }
+
+  tab.point_at("jack of hearts", 10.0, 10.0)
+  expect is_carried_over(tab, tab.bounding_box("jack of hearts"))
+  tab.pointer_up()
+  expect drawn_rows(tab) == ["Ks Kh Kd 4c Jh", "Ah 4s 8h 3h 9c", "9s 9d -- 2c 6h"]
+}
+
+test "a card that's held at the window's foot doesn't make the page any longer" {
+  tab = open_at(hand_of())
+  tab.resize(800, 600)
+  tab.point_at("king of spades", 10.0, 10.0)
+  tab.pointer_down()
+  for x in [30.0, 40.0] { tab.point_at(css("html"), x, 590.0) }
+  for _ in 0..3 { jolt(tab, :wheel_to_the_end) }
+  page = tab.bounding_box(css("html"))
+  expect page.y + page.height > 599.0
+  expect_held_at(tab, 40.0, 590.0)
+}
+
 test "each card is drawn over its own slot, on a desk and on a phone" {
   tab = open_at(hand_of())
   (width, height) = each((1280, 720), (860, 600), (768, 1024), (390, 800), (320, 640))
