@@ -30,6 +30,7 @@ SPEC.md leaves these open, or can be read another way.
 - If the saved match can't be read, the page says so and keeps your record. That match isn't counted.
 - A sort or Suggest replaces your split at once. A bet or slide that you haven't confirmed isn't kept over a reload.
 - In a window that's at most 500 px tall and at least 560 wide, such as a phone on its side, the three rows and the bar fit in view together, once what's above them is scrolled away. That takes a height of 325 px and the usual font size.
+- A dragged card stays under the pointer, even while the page scrolls, and lands on the slot that the pointer is over. Over the bar, it moves nothing.
 - One message at a time says why a card can't move. A new one replaces the last.
 - A rival's slide into an exposed gap gets one notice, in the bar, until your next step. It names the row that was filled, and never the one that lent the card.
 - Your exposed cards are blue and have an eye. Only a row that lost at the showdown is greyed.

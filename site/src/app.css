@@ -5,3 +5,6 @@
   color: var(--cream);
   background: none;
 }
+
+/* A dragged card follows the window, so if it could stretch the page, that would scroll without end. */
+.app:has(:global(.carried)) { overflow: clip }

@@ -4,11 +4,13 @@ import extra/sortable/dragging { Point }
 import ../rules/layout { Slot }
 import ../session
 
-// The card that's being dragged, and how many pixels it has come.
+// The card that's being dragged, and how many pixels it is from its slot.
 pub data Carried { from: Slot, dx: F64 = 0.0, dy: F64 = 0.0 }
 
 pub var carried: Carried? = none
-var pressed_at = Point { x: 0.0, y: 0.0 }
+
+// The point of the card that the pointer holds, from its top left corner.
+var grip = Point { x: 0.0, y: 0.0 }
 
 live drag = dragging.drag<Slot>(
   on.lift: @carried = Carried { from: value },
@@ -19,15 +21,22 @@ live drag = dragging.drag<Slot>(
 
 // The whole card is a handle, so a finger needn't rest on it first.
 pub fn begin(slot: Slot, event: PointerEvent) {
-  if @drag.begin(slot, event.handle, on_handle: true) {
-    @pressed_at = Point { x: event.client_x, y: event.client_y }
-  }
+  if @drag.begin(slot, event.handle, on_handle: true) { @grip = Point { x: event.x, y: event.y } }
 }
 
 fn follow() {
   card = @carried else return
+  home = page.rect("#slot-{card.from}") else return
   now = @drag.pointer
-  @carried = Carried { from: card.from, dx: now.x - @pressed_at.x, dy: now.y - @pressed_at.y }
+  @carried = Carried { ..card, dx: now.x - @grip.x - home.x, dy: now.y - @grip.y - home.y }
+}
+
+// The slot can move while the pointer is still, as it does when the page scrolls.
+task follow_slot {
+  run while @carried is not none
+
+  slot = @carried?.from else return
+  await page.watch_rect("#slot-{slot}", _ => follow())
 }
 
 fn put_down() {
