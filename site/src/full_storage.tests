@@ -1,0 +1,35 @@
+// The game goes on when nothing can be saved, so the warning mustn't get in its way.
+import test_tabs { BrowserTab, css, open_tab, role, wait }
+import ./table_helpers { drawn_rows }
+
+with test_tabs
+
+const warning = "Your changes couldn't be saved on this device."
+
+fn expect_bar_is_clear(tab: BrowserTab) {
+  for distance in [-2000.0, 100.0, 2000.0] {
+    tab.scroll_by(css("html"), 0.0, distance)
+    box = tab.bounding_box(role(:alert))
+    expect not tab.bounding_boxes(css("#dock .buttons button")).any(button => button.overlaps(box))
+  }
+}
+
+test "the warning covers none of the bar's buttons, and Dismiss closes it" {
+  set_time_limit(120s)
+  (width, height) = each((390, 664), (320, 568), (844, 390))
+  tab = open_tab("/")
+  tab.resize(width, height)
+  tab.set_storage_full(true)
+  tab.tap("Play Dex")
+  wait(1s)
+  box = tab.bounding_box(role(:alert))
+  expect tab.has_text(role(:alert), warning) and 0.0 <= box.y <= F64(height) - box.height
+  expect_bar_is_clear(tab)
+
+  tab.scroll_by(css("html"), 0.0, -2000.0)
+  dealt = drawn_rows(tab)
+  tab.tap("Suggest")
+  expect drawn_rows(tab) != dealt
+  tab.tap("Dismiss")
+  expect tab.count(role(:alert)) == 0
+}
