@@ -171,12 +171,14 @@ table Screen    | buttons: Str {
   summary       | "dialog .row button"
   no_look_back  | ".no-look-back button, dialog .row button"
   toast         | ".toast button"
+  warning | "[role=alert] button"
 }
 
 fn open_screen(screen: Screen, width: Int, height: Int) -> BrowserTab {
   tab = match screen {
     :lobby => open_tab("/")
     :showdown => open_at(hand_in(:showdown))
+    :warning => open_at(hand_of())
     else => open_last_showdown(forgotten: if screen == :no_look_back { 5 } else { 0 })
   }
 
@@ -190,6 +192,11 @@ fn open_screen(screen: Screen, width: Int, height: Int) -> BrowserTab {
   }
 
   if screen == :no_look_back { confirm(tab, "Look back at hand 5") }
+  if screen == :warning {
+    tab.set_storage_full(true)
+    confirm(tab, "By rank")
+  }
+
   if screen == :toast {
     ended = tab.stored(:local, storage_key)
     tab.store(:local, storage_key, saved_at(hand_of()))
