@@ -13,7 +13,7 @@ The page has the full rules, the ranking and the keys. Your match and your recor
 It's written in Stet, whose pages are experimental, and has been tried only in Chromium.
 
     stet run --watch    # serves the page, and needs Node 22.15 or later
-    stet test           # some of the tests need Chromium
+    stet test           # some of the tests need Chromium, and --scripts adds those in site/test
     stet prove
 
 ## What was decided
@@ -31,6 +31,7 @@ SPEC.md leaves these open, or can be read another way.
 - A sort or Suggest replaces your split at once. A bet or slide that you haven't confirmed isn't kept over a reload.
 - In a window that's at most 500 px tall and at least 560 wide, such as a phone on its side, the three rows and the bar fit in view together, once what's above them is scrolled away. That takes a height of 325 px and the usual font size.
 - A dragged card stays under the pointer, even while the page scrolls, and lands on the slot that the pointer is over. Over the bar, it moves nothing.
+- The warning that storage is full goes in the bar, above its words, and the bar stays in view until you dismiss it. In the lobby it's at the window's foot.
 - One message at a time says why a card can't move. A new one replaces the last.
 - A rival's slide into an exposed gap gets one notice, in the bar, until your next step. It names the row that was filled, and never the one that lent the card.
 - Your exposed cards are blue and have an eye. Only a row that lost at the showdown is greyed.
@@ -145,7 +146,7 @@ These cover Undo's own step. That the page notes each of your moves, forgets the
 - What a look back says and draws, its keys, that your choices outlast it, and that it fits a phone. Acting out what it says was done plays the same match.
 - A match that was saved before look backs existed plays on.
 
-How the sounds sound isn't tested, and nor are the colors. The best split was timed by hand in Chromium, at under 0.1 s, or under 0.5 s with the processor slowed four times.
+How the sounds sound isn't tested, and nor are the colors, apart from the warnings' contrast. The best split was timed by hand in Chromium, at under 0.1 s, or under 0.5 s with the processor slowed four times.
 
 ## The code
 

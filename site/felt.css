@@ -53,6 +53,9 @@
   padding: 0 16px var(--inset);
 }
 
+/* A warning makes the bar taller, and keeps it over the table at any size. */
+.felt:has(.warnings) .lane button { scroll-margin-bottom: 14rem }
+
 /* On a narrow screen the rival's row goes above yours, and the pot beside them both. */
 @media (width < 860px) or (height <= 500px) {
   .felt {
@@ -99,6 +102,7 @@
     gap: var(--lane-gap);
   }
 
+  .felt:has(.warnings) { --bar-height: 7rem }
   .lane { grid-template: "yours middle rivals" 100% / var(--row-width) 13.5rem var(--row-width) }
   .lane .holding::before { content: none }
   .middle { padding-inline: 6px }

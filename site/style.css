@@ -40,7 +40,9 @@ dialog {
 
 /* Toasts go at the top, where they can't cover the main button. */
 .toasts { --toasts-inset: 8px 0 auto 0; margin-inline: auto }
-.toast { color: var(--cream); background: var(--night); border-color: var(--gold) }
+
+/* Where there's no bar to hold Stet's own messages, they're in #notices. */
+.toast, #notices { color: var(--cream); background: var(--night); border-color: var(--gold) }
 
 /* A toast that says why a card can't move has a button only so that it can be replaced. */
 .toast button:empty { display: none }

@@ -9,10 +9,21 @@ footer {
   box-shadow: inset 0 0 0 1px var(--line);
 }
 
-.prompt { flex: 1 }
+.words { flex: 1 }
 h2 { color: var(--gold); font-size: 1.35rem }
 p { color: var(--soft); font-size: 0.93rem; line-height: 1.35 }
 .notice { min-height: 0; color: var(--cream); font-weight: 700 }
+
+/* A warning is never scrolled out of sight. */
+footer:has(.warnings) { position: sticky; bottom: 0; z-index: 5 }
+
+.warnings > :global(*) {
+  display: flex;
+  align-items: center;
+  gap: 8px;
+  color: var(--coral);
+  font: 700 0.85rem / 1.15 var(--font-sans);
+}
 
 .buttons { display: flex; gap: 8px }
 button { min-height: 46px; white-space: nowrap }

@@ -1,4 +1,5 @@
 // The bar below the table, which says what to do next and has the buttons for it.
+import notices { Notices }
 import ../game { Game }
 import ../orders { Order }
 import ../second_taps
@@ -15,10 +16,15 @@ pub view Dock(game: Game) {
   }
 
   <footer id="dock">
-    <div class="prompt" role="status">
-      <h2>{prompt.title}</h2>
-      <p>{prompt.detail}</p>
-      if session.notice is some(notice) { <p class="notice">{notice}</p> }
+    <div class="words">
+      // Stet's own messages, such as that the storage is full, would otherwise cover the buttons.
+      <Notices class="warnings"/>
+      <Notices status class="warnings"/>
+      <div class="prompt" role="status">
+        <h2>{prompt.title}</h2>
+        <p>{prompt.detail}</p>
+        if session.notice is some(notice) { <p class="notice">{notice}</p> }
+      </div>
     </div>
     <div class="buttons">
       <button disabled={not session.can_undo} on.click={commands.undo()}>"Undo"</button>
