@@ -1,0 +1,112 @@
+#!/usr/bin/env node
+// On a phone that's 390 wide, no screen scrolls sideways when the browser's font size is 24.
+import assert from "node:assert/strict"
+import { setTimeout as sleep } from "node:timers/promises"
+import { withBrowser } from "./support/browser.mjs"
+
+const fontSizes = [24]
+
+// Runs in the page, and lists whatever is wrong with the screen that's on top.
+function findFaults() {
+  const screen = [...document.querySelectorAll("dialog")].at(-1) ?? document.documentElement
+  const all = selector => [...screen.querySelectorAll(selector)].filter(it => it.checkVisibility())
+  const faults = []
+  const scrollers = [screen, ...all("*").filter(it => getComputedStyle(it).overflowX === "auto")]
+  for (const scroller of scrollers.filter(it => it.scrollWidth > it.clientWidth)) {
+    faults.push(`<${scroller.localName}> scrolls sideways, to ${scroller.scrollWidth}`)
+  }
+
+  return faults
+}
+
+const faults = new Map()
+
+async function check(tab, screen) {
+  for (const size of fontSizes) {
+    await tab.setFontSize(size)
+    for (const fault of await tab.run(findFaults)) {
+      if (!faults.has(fault)) faults.set(fault, `${screen}, at a font size of ${size}: ${fault}`)
+    }
+  }
+}
+
+// A match against Prudence at its last deal, in which the earlier hands' figures are wide.
+function lastDeal(yours, rivals) {
+  const suits = { s: "spades", h: "hearts", c: "clubs", d: "diamonds" }
+  const layout = text => {
+    const words = text.split(/ +/)
+    const slots = words.map(([rank, suit]) => rank === "-" ? null : { rank: "23456789TJQKA".indexOf(rank) + 2, suit: suits[suit] })
+    return { slots, gap: words.indexOf("--"), exposed: 0 }
+  }
+
+  const rows = [5, 3, 2].map(stake => ({ stake, your_bet: 0, rival_bet: 0, standing: "level" }))
+  const sweep = winner => [25, 23, 22].map(stake => ({ winner, is_by_fold: false, stake }))
+  const hand = { yours: layout(yours), rivals: layout(rivals), pots: { rows, your_start: 100 }, phase: "arranging" }
+  return JSON.stringify({ game: { rival: "prudence", hand, earlier_hands: ["you", "rival", "rival", "you"].map(sweep) } })
+}
+
+// `keys` are pressed at each step, to choose the bets and the answers.
+async function playHand(tab, keys) {
+  for (;;) {
+    const title = await tab.text("#dock h2")
+    for (const key of keys(title)) await tab.type(key)
+    await check(tab, title)
+    if (await tab.text("#advance") === "Finish the match") return
+    await tab.type("n")
+
+    // The main button ignores a second press for half a second.
+    await sleep(550)
+  }
+}
+
+async function lookBack(tab) {
+  await tab.press("Look back")
+  const moments = Number((await tab.text(".look-back small")).split(" of ")[1])
+  for (let moment = 1; moment <= moments; moment++) {
+    await check(tab, `Moment ${moment}`)
+    await tab.press("Next moment")
+  }
+
+  await tab.press("Close")
+}
+
+async function checkLastHand(open, saved, keys) {
+  const tab = await open({ width: 390, height: 664, saved })
+  await playHand(tab, keys)
+  await lookBack(tab)
+  await tab.press("Finish the match")
+  assert.equal(await tab.text("thead"), "HandTopMiddleBottomTotal")
+  await check(tab, "The summary")
+  await tab.press("Look back at hand 1")
+  await check(tab, "No look back")
+}
+
+async function checkLobbyAndDialogs(open) {
+  const tab = await open({ width: 390, height: 664 })
+  await check(tab, "The lobby")
+  await tab.fillStorage()
+  for (const label of ["Rules", "Ranking", "Keys", "Close", "Play Prudence", "Leave", "Resign"]) {
+    await tab.press(label)
+    await check(tab, `After ${label}`)
+  }
+}
+
+await withBrowser(open => Promise.all([
+  checkLobbyAndDialogs(open),
+
+  // The hands have long names. You bet the limit, which she calls or folds to.
+  checkLastHand(
+    open,
+    lastDeal("3s 7s 7h 3h 7c  Qs Qh 8s 8h --  2c 9d 4c Td Jd", "9c Tc Jc Qc Kc  Ad Ah As Ac 2s  5d 4h 6s 3d --"),
+    title => title.startsWith("Wager") ? "112233" : "",
+  ),
+
+  // She outbids you, and fills a gap that's exposed. You fold one row, and call the others.
+  checkLastHand(
+    open,
+    lastDeal("2s 7s 9h 3h Jc  Qs 4h 8s 2h --  2c 9d 4c 7h Jd", "Ad Ah As Ac Kc  3d -- 5d 6d 7d  Ts Th Tc Td 4d"),
+    title => title === "Prudence outbid you on 3 rows" ? "1" : "",
+  ),
+]))
+
+assert.equal([...faults.values()].join("\n"), "")
