@@ -1,19 +1,57 @@
 #!/usr/bin/env node
-// On a phone that's 390 wide, no screen scrolls sideways when the browser's font size is 24.
+// On a phone that's 390 wide, every screen fits at each of the browser's font sizes up to 24.
 import assert from "node:assert/strict"
 import { setTimeout as sleep } from "node:timers/promises"
 import { withBrowser } from "./support/browser.mjs"
 
-const fontSizes = [24]
+const fontSizes = [16, 17, 18, 19, 20, 21, 22, 23, 24]
 
 // Runs in the page, and lists whatever is wrong with the screen that's on top.
 function findFaults() {
   const screen = [...document.querySelectorAll("dialog")].at(-1) ?? document.documentElement
   const all = selector => [...screen.querySelectorAll(selector)].filter(it => it.checkVisibility())
+  const boxOf = element => element.getBoundingClientRect()
+  const isWithin = (a, b) => a.left > b.left - 1 && a.right < b.right + 1 && a.top > b.top - 1 && a.bottom < b.bottom + 1
+  const overlap = (a, b) => a.left + 1 < b.right && b.left + 1 < a.right && a.top + 1 < b.bottom && b.top + 1 < a.bottom
+
+  // A bar or a warning is meant to lie over what scrolls behind it.
+  const layerOf = element => element.closest("#dock, .bar, #notices")
+
+  // Each button, and each line of words. A line's box is trimmed to the height of its letters.
+  const things = all("button:not(.slot)").map(element => ({ element, box: boxOf(element), name: element.textContent }))
+  for (const element of all(":not(svg, svg *, .sr-only, caption)")) {
+    const height = 0.8 * parseFloat(getComputedStyle(element).fontSize)
+    for (const node of element.childNodes) {
+      if (node.nodeType !== Node.TEXT_NODE || node.data.trim() === "") continue
+      const range = new Range()
+      range.selectNode(node)
+      for (const line of range.getClientRects()) {
+        const box = new DOMRect(line.x, line.y + (line.height - height) / 2, line.width, height)
+        things.push({ element, box, name: node.data })
+      }
+    }
+  }
+
   const faults = []
   const scrollers = [screen, ...all("*").filter(it => getComputedStyle(it).overflowX === "auto")]
   for (const scroller of scrollers.filter(it => it.scrollWidth > it.clientWidth)) {
     faults.push(`<${scroller.localName}> scrolls sideways, to ${scroller.scrollWidth}`)
+  }
+
+  const cards = all(".slot, .example svg")
+  for (const { element, box, name } of things) {
+    const frame = element.closest("button, li, td, th, .verdict, .lane, #dock, article, header")
+    if (box.left < 0 || box.right > innerWidth || (frame && !isWithin(box, boxOf(frame)))) {
+      faults.push(`"${name}" is cut off, or spills out`)
+    }
+
+    if (!layerOf(element) && cards.some(card => overlap(box, boxOf(card)))) faults.push(`"${name}" lies over a card`)
+    for (const other of things) {
+      const isApart = !element.contains(other.element) && !other.element.contains(element)
+      if (isApart && layerOf(element) === layerOf(other.element) && overlap(box, other.box)) {
+        faults.push(`"${name}" lies over "${other.name}"`)
+      }
+    }
   }
 
   return faults
