@@ -42,6 +42,7 @@ The owner has accepted these limits.
 - A browser that's killed can lose a minute of moves, and one whose storage is full keeps none, though the page says so. The match then goes back to its last save.
 - If two tabs move within a few milliseconds, one move may replace the other.
 - A second tap that comes after that one second counts as meant, so it can lock in a hand or discard a finished match.
+- At a width of 390 px, everything fits with the browser's font size at up to 24 px. Larger text, or that size on a narrower screen, may be cut off or scroll sideways.
 
 ### Undo
 
@@ -143,6 +144,7 @@ These cover Undo's own step. That the page notes each of your moves, forgets the
 - What the page shows and does: its cards and figures, dragging, the keys, small windows, a phone on its side, saving, a damaged save, and a second tab, even one that's behind.
 - A second tap within a second locks in no new deal, and discards no match. That's tried on the buttons around a deal and a match's end, on a phone held either way.
 - Undo's button and keys, that it lets go of a drag, and that it never erases another tab's move. After generated moves, each Undo brings back just what was saved before.
+- At 390 px, with each font size from 16 to 24, no screen scrolls sideways, and no word or button is cut off or lies over a card, apart from the bars that the table scrolls behind. That was measured in one typeface, and a much wider one can overflow by a few pixels.
 - What a look back says and draws, its keys, that your choices outlast it, and that it fits a phone. Acting out what it says was done plays the same match.
 - A match that was saved before look backs existed plays on.
 
@@ -160,6 +162,8 @@ How the sounds sound isn't tested, and nor are the colors, apart from the warnin
 | draft.stet, orders.stet, wording.stet | Choices that aren't confirmed yet and their Undo, the sorts, and what the table says |
 | session.stet, second_taps.stet, sound.stet | The page's state, the buttons that wait a second, and its sounds |
 | views/ | The screens and drawings, each with its styles. The table and a look back share site/felt.css |
+
+The scripts in site/test are JavaScript, since a page test can't set the browser's font size or read a color.
 
 The page uses Stet's look, icons, dialog, tabs, toasts, shortcuts, extra/data_table and extra/sortable's `dragging`. It leaves out these parts:
 

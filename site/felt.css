@@ -59,7 +59,8 @@
 /* On a narrow screen the rival's row goes above yours, and the pot beside them both. */
 @media (width < 860px) or (height <= 500px) {
   .felt {
-    --card-width: min((100vw - 142px) / 5.32, 68px);
+    --least-middle: max(120px, 5.75rem);
+    --card-width: min((100vw - 22px - var(--least-middle)) / 5.32, 68px);
     --inset: 6px;
     --caption: 19px;
     --your-top: calc(var(--inset) + var(--card-height) + var(--caption));
@@ -71,7 +72,7 @@
   }
 
   .lane {
-    grid-template: "rivals middle" 50% "yours middle" 50% / var(--row-width) clamp(120px, 100vw - 400px, 244px);
+    grid-template: "rivals middle" 50% "yours middle" 50% / var(--row-width) clamp(var(--least-middle), 100vw - 400px, 244px);
   }
 
   .lane .holding { font-size: min(0.82rem, var(--card-width) * 0.28) }
@@ -89,11 +90,17 @@
   .middle { gap: 6px; padding: 0 0 var(--inset) 8px }
 }
 
+/* With large text, a hand's name gets two lines, which also makes room for the pot and the wager. */
+@media (width < 20em) {
+  .felt { --caption: 1.7rem }
+  .lane .holding { padding-top: 2px; font-size: 0.66rem; line-height: 1.15; white-space: normal }
+}
+
 /* On a phone on its side, the three lanes and the bar share the window's height. */
 @media (width >= 35em) and (height <= 500px) {
   .felt {
     --bar-height: 5rem;
-    --card-width: min((100vw - 14.5rem) / 10.64, (var(--lane-height) - var(--inset) - var(--caption)) / 1.4);
+    --card-width: min((100vw - 15.25rem) / 10.64, (var(--lane-height) - var(--inset) - var(--caption)) / 1.4);
     --inset: 4px;
     --your-top: var(--inset);
     --lane-height: max(4.75rem, (100dvh - var(--bar-height) - 4 * var(--lane-gap)) / 3);

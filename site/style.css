@@ -38,6 +38,11 @@ dialog {
   background: var(--night);
 }
 
+/* A dialog's padding grows with the text, and would leave too little room for it. */
+@media (width < 20em) {
+  dialog { padding-inline: 10px }
+}
+
 /* Toasts go at the top, where they can't cover the main button. */
 .toasts { --toasts-inset: 8px 0 auto 0; margin-inline: auto }
 

@@ -1,6 +1,6 @@
 .pot { display: flex; align-items: center; justify-content: center; gap: 10px }
-svg { height: 44px; overflow: visible }
-p { display: grid; min-width: 84px; line-height: 1.05; white-space: nowrap }
+svg { min-width: 0; height: 44px; overflow: visible }
+p { display: grid; flex: none; min-width: 84px; line-height: 1.05; white-space: nowrap }
 small { color: var(--soft); font-size: 0.68rem; letter-spacing: 0.09em; text-transform: uppercase }
 .total { color: var(--gold); font: 700 1.9rem / 1 var(--font-heading) }
 

@@ -73,6 +73,12 @@ li button {
   q { display: none }
 }
 
-@media (width < 380px) {
+@media (width < 23.75em) {
   .your-chip { display: none }
+}
+
+/* With large text, the hand counter needs a line of its own. */
+@media (width < 20em) {
+  .seats { grid-template-columns: auto auto; justify-content: space-between }
+  .progress { grid-area: 2 / 1 / auto / -1 }
 }

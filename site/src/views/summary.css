@@ -10,3 +10,7 @@ p { color: var(--soft); font-size: 1rem }
 @media (width < 400px) {
   .ledger :global(:is(th, td)) { padding-inline: 4px }
 }
+
+@media (width < 20em) {
+  .ledger :global(th) { font-size: 0.7rem }
+}
