@@ -27,7 +27,7 @@ SPEC.md leaves these open, or can be read another way.
 - Tabs share one match. A move in one clears what you'd chosen in the others. If you confirm a move or a resignation for a match that has since moved on, it's dropped and the page says so.
 - A held key counts once, and the main button ignores a second press for half a second.
 - A tap can put another button under your finger, so some ignore taps and clicks for one second: Lock in after a deal, even another tab's; Rematch and Choose a rival after the summary opens, or "no look back" closes over it; and Leave after a dialog closes or a toast is tapped. An ignored press isn't kept, and doesn't lengthen the wait. Keys never wait.
-- If the saved match can't be read, the page says so and keeps your record. That match isn't counted.
+- If the saved match can't be read, the page says so, and keeps your record if that can be. That match isn't counted.
 - A sort or Suggest replaces your split at once. A bet or slide that you haven't confirmed isn't kept over a reload.
 - In a window that's at most 500 px tall and at least 560 wide, such as a phone on its side, the three rows and the bar fit in view together, once what's above them is scrolled away. That takes a height of 325 px and the usual font size.
 - A dragged card stays under the pointer, even while the page scrolls, and lands on the slot that the pointer is over. Over the bar, it moves nothing.
@@ -40,13 +40,14 @@ The owner has accepted these limits.
 
 - The saved match has the rival's cards in it, for anyone who reads or edits the browser's storage.
 - A browser that's killed can lose a minute of moves, and one whose storage is full keeps none, though the page says so. The match then goes back to its last save.
+- A save that's cut short, or whose record is damaged, may lose the record as well as the match.
 - If two tabs move within a few milliseconds, one move may replace the other.
 - A second tap that comes after that one second counts as meant, so it can lock in a hand or discard a finished match.
 - At a width of 390 px, everything fits with the browser's font size at up to 24 px. Larger text, or that size on a narrower screen, may be cut off or scroll sideways.
 
 ### Undo
 
-- **Undo stops at the lock-in, and at each slide that you confirm.** Its ticket asks to go back "toward the cards as they were dealt", but those steps turn a column. An exposed card never moves, and after the lock-in a hidden one moves only by that turn's one slide. Those rules come first.
+- **Undo stops at the lock-in, and at each slide that you confirm,** since those steps turn a column. An exposed card never moves, and after the lock-in a hidden one moves only by that turn's one slide.
 - Until the lock-in, it takes back each swap, sort or Suggest, latest first, with no limit and no Redo. A move that changed nothing doesn't count.
 - After a wager, it takes back the slide that you're trying, in one press, however many you tried first. A slide that you've put back yourself leaves nothing to undo.
 - It puts down a card that you've picked up or are dragging. Picking one up isn't a move, so that alone leaves Undo disabled.
