@@ -171,7 +171,7 @@ table Screen    | buttons: Str {
   summary       | "dialog .row button"
   no_look_back  | ".no-look-back button, dialog .row button"
   toast         | ".toast button"
-  warning | "[role=alert] button"
+  warning       | "[role=alert] button"
 }
 
 fn open_screen(screen: Screen, width: Int, height: Int) -> BrowserTab {
