@@ -1,5 +1,5 @@
 // Shows the built site in Chromium, for what a page test can't do: change the browser's font size,
-// and measure words and colors.
+// measure words and colors, and take the pointer out of the window.
 import { spawn } from "node:child_process"
 import { once } from "node:events"
 import { mkdtemp, readFile, rm } from "node:fs/promises"
@@ -106,6 +106,8 @@ async function openTab(sendToBrowser, address, { width, height, scheme = "light"
         }
       }
     }),
+    // `type` is mousePressed, mouseMoved or mouseReleased.
+    mouse: (type, { x, y }) => send("Input.dispatchMouseEvent", { type, x, y, button: "left", clickCount: 1 }),
     async type(key) {
       for (const type of ["keyDown", "keyUp"]) await send("Input.dispatchKeyEvent", { type, key })
     },
