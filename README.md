@@ -30,7 +30,7 @@ SPEC.md leaves these open, or can be read another way.
 - If the saved match can't be read, the page says so, and keeps your record if that can be. That match isn't counted.
 - A sort or Suggest replaces your split at once. A bet or slide that you haven't confirmed isn't kept over a reload.
 - In a window that's at most 500 px tall and at least 560 wide, such as a phone on its side, the three rows and the bar fit in view together, once what's above them is scrolled away. That takes a height of 325 px and the usual font size.
-- A dragged card stays under the pointer, even while the page scrolls, and lands on the slot that the pointer is over. Over the bar, it moves nothing.
+- A dragged card stays under the pointer, even while the page scrolls, and lands on the slot that the pointer is over. Over the bar, or above or below the window, it moves nothing.
 - The warning that storage is full goes in the bar, above its words, and the bar stays in view until you dismiss it. In the lobby it's at the window's foot.
 - One message at a time says why a card can't move. A new one replaces the last.
 - A rival's slide into an exposed gap gets one notice, in the bar, until your next step. It names the row that was filled, and never the one that lent the card.
@@ -164,7 +164,7 @@ How the sounds sound isn't tested, and nor are the colors, apart from the warnin
 | session.stet, second_taps.stet, sound.stet | The page's state, the buttons that wait a second, and its sounds |
 | views/ | The screens and drawings, each with its styles. The table and a look back share site/felt.css |
 
-The scripts in site/test are JavaScript, since a page test can't set the browser's font size or read a color.
+The scripts in site/test are JavaScript, since a page test can't set the browser's font size, read a color, or take the pointer out of the window.
 
 The page uses Stet's look, icons, dialog, tabs, toasts, shortcuts, extra/data_table and extra/sortable's `dragging`. It leaves out these parts:
 

@@ -44,8 +44,10 @@ fn put_down() {
   if slot_under(@drag.pointer) is some(to) and to != card.from { session.drop_card(card.from, to) }
 }
 
-// In a small window, some slots are behind the bar.
+// In a small window, some slots are behind the bar, or scrolled out of sight.
 fn slot_under(point: Point) -> Slot? {
+  (_, height) = Window.size()
+  if not (0.0 <= point.y <= F64(height)) { return none }
   if is_over("#dock", point) { return none }
   for slot in 0..15 {
     if is_over("#slot-{slot}", point) { return slot }
