@@ -1,4 +1,4 @@
-import ./rules/samples { checked_to, hand_of }
+import ./rules/samples { checked_to_slide, hand_of }
 import ./rules/showdown { Outcome }
 
 const seeds = Seeds { shuffle: 0, whim: 0 }
@@ -6,8 +6,7 @@ const seeds = Seeds { shuffle: 0, whim: 0 }
 // The sample hand breaks even, and so did the four before it.
 fn at_last_slide() -> Game {
   even = [Outcome { winner: none, is_by_fold: false, stake: 2 }; 3]
-  var hand = checked_to(4, hand_of())
-  hand.bet([0; 3], [0; 3])
+  hand = checked_to_slide(4, hand_of())
   json.decode<Game>(json.fill(`{"rival": "dex", "hand": ?, "earlier_hands": ?}`, hand, [even; 4]))
 }
 

@@ -1,6 +1,6 @@
 import test_tabs { BoundingBox, BrowserTab, css, wait }
 import ./rules/hand { Phase }
-import ./rules/samples { checked_to, hand_in, hand_of, near_flush, weak_rows }
+import ./rules/samples { checked_to_slide, hand_in, hand_of, near_flush, weak_rows }
 import ./table_helpers { drawn_rows, open_at }
 
 with test_tabs
@@ -59,9 +59,7 @@ test "a drag is dropped by Undo, unless there's nothing to undo" {
 }
 
 test "between wagers, only a hidden card can be dragged, and only into the gap" {
-  var hand = checked_to(2, hand_of())
-  hand.bet([0; 3], [0; 3])
-  tab = open_at(hand)
+  tab = open_at(checked_to_slide(2, hand_of()))
   tab.drag("ace of hearts, exposed", "your gap")
   tab.drag("nine of clubs", "six of hearts")
   expect drawn_rows(tab) == as_dealt and tab.is_visible("A card can only slide into your gap.")

@@ -1,7 +1,7 @@
 // Opening a look back, and coming back from it.
 import test_tabs { BrowserTab, css, open_tab }
 import ./looking_back/histories { eventful_hand }
-import ./rules/samples { checked_to, hand_of }
+import ./rules/samples { match_won_by_folds }
 import ./session { storage_key }
 import ./table_helpers {
   confirm, drawn_rows, open_after, open_at, open_moment, play_hand, prompt, seen_back, stacks,
@@ -134,10 +134,7 @@ test "a move in another tab leaves a look back open, but a new match closes it f
 
 test "the whole of a line in the summary opens its hand" {
   set_time_limit(120s)
-  var hand = checked_to(1, hand_of(your_chips: 187))
-  hand.bet([1; 3], [0; 3])
-  hand.answer(:rival, [false; 3])
-  tab = open_at(hand)
+  tab = open_at(match_won_by_folds())
   confirm(tab, "Finish the match")
   total = tab.bounding_box(css("td:last-child", text: "+87"))
   dialog = tab.bounding_box(css("dialog"))

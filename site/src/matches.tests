@@ -1,5 +1,7 @@
 import test_tabs { css, open_tab, wait }
-import ./rules/samples { checked_to, hand_of, rival_sample, your_sample }
+import ./rules/samples {
+  checked_to, checked_to_slide, hand_of, one_slide_from_winning, rival_sample, your_sample,
+}
 import ./session { storage_key }
 import ./table_helpers { confirm, drawn_rows, open_at, stacks }
 
@@ -38,10 +40,7 @@ fn number(text: Text) -> Int {
 }
 
 test "a match ends early when the rival can't ante, and the win is counted once" {
-  var hand = checked_to(4, hand_of(your_chips: 187))
-  hand.bet([1, 1, 1], [1, 0, 0])
-  hand.answer(:rival, [false; 3])
-  tab = open_at(hand, rival: "dex")
+  tab = open_at(one_slide_from_winning(), rival: "dex")
   confirm(tab, "Stay and show down")
   tab.reload()
   tab.double_click("Finish the match")
@@ -61,8 +60,7 @@ test "exactly the antes are enough to play on, and a chip less isn't" {
   expect stacks(tab) == ["0", "180"]
     and tab.texts(css(".choices button")) == ["Check", "Check", "Check"]
 
-  var hand = checked_to(4, hand_of(yours: rival_sample, rivals: your_sample, your_chips: 13))
-  hand.bet([0; 3], [0; 3])
+  var hand = checked_to_slide(4, hand_of(yours: rival_sample, rivals: your_sample, your_chips: 13))
   hand.slide(none, 9)
   broke = open_at(hand)
   confirm(broke, "Finish the match")

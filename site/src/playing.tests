@@ -1,5 +1,5 @@
 import test_tabs { css, open_tab, wait }
-import ./rules/samples { checked_to, hand_of, near_flush, slots_of, weak_rows }
+import ./rules/samples { checked_to, checked_to_slide, hand_of, near_flush, slots_of, weak_rows }
 import ./table_helpers {
   confirm, drawn_rows, open_at, pot_totals, prompt, rival_holdings, stacks, your_holdings,
 }
@@ -70,9 +70,7 @@ test "each row that you were outbid on is called or folded by itself" {
 }
 
 test "a slide is previewed, and can be changed or taken back, but only one card moves" {
-  var hand = checked_to(3, hand_of())
-  hand.bet([0; 3], [0; 3])
-  tab = open_at(hand)
+  tab = open_at(checked_to_slide(3, hand_of()))
   tab.click("four of spades")
   expect your_holdings(tab) == ["Three kings ▼", "Four-flush, ace high", "Pair of nines ▲"]
   tab.click("nine of clubs")
@@ -88,9 +86,7 @@ test "a slide is previewed, and can be changed or taken back, but only one card 
 }
 
 test "one message at a time says why a card can't move" {
-  var hand = checked_to(1, hand_of(near_flush, weak_rows))
-  hand.bet([0; 3], [0; 3])
-  tab = open_at(hand, rival: "dex")
+  tab = open_at(checked_to_slide(1, hand_of(near_flush, weak_rows)), rival: "dex")
   for _ in 0..3 {
     tab.click("ace of hearts, exposed")
     expect tab.texts(css(".toast")) == ["An exposed card never moves. ×"]
@@ -132,9 +128,7 @@ test "when you take every row, the rival takes none" {
 }
 
 test "a step in another tab clears a slide that was being tried in this one" {
-  var hand = checked_to(3, hand_of())
-  hand.bet([0; 3], [0; 3])
-  tab = open_at(hand)
+  tab = open_at(checked_to_slide(3, hand_of()))
   tab.click("nine of clubs")
   confirm(open_tab("/"), "Stay and expose column 4")
   expect prompt(tab)[0] == "Wager 4 of 4" and drawn_rows(tab)[2] == "9s 9d -- 2c 6h"
@@ -150,22 +144,19 @@ test "the game goes on when it can't be saved" {
 }
 
 test "you're told when the rival fills an exposed gap, but not a hidden one" {
-  var decoy = checked_to(4, hand_of(rivals: "2d -- 4d 5d 6d  2s 3c 7h Js 3d  Qs Qc 5s 8c Qd"))
-  decoy.bet([0; 3], [0; 3])
+  decoy = checked_to_slide(4, hand_of(rivals: "2d -- 4d 5d 6d  2s 3c 7h Js 3d  Qs Qc 5s 8c Qd"))
   tab = open_at(decoy)
   confirm(tab, "Stay and show down")
   expect tab.is_visible("Prudence slid the three of diamonds into the top row.")
 
-  var secret = checked_to(2, hand_of(rivals: "2d 4d 5d 6d --  2s 3c 3d Js Th  Qs Qc 5s 8c Qh"))
-  secret.bet([0; 3], [0; 3])
+  secret = checked_to_slide(2, hand_of(rivals: "2d 4d 5d 6d --  2s 3c 3d Js Th  Qs Qc 5s 8c Qh"))
   other = open_at(secret)
   confirm(other, "Stay and expose column 3")
   expect other.count(css(".rivals .gap")) == 1 and not other.screen().contains("three of diamonds")
 }
 
 test "a notice of the rival's slide covers nothing, and goes at your next step" {
-  var hand = checked_to(3, hand_of(rivals: "2s 3c 7h 3d Js  2d -- 4d 5d 6d  Qs Qc 5s 8c Qd"))
-  hand.bet([0; 3], [0; 3])
+  hand = checked_to_slide(3, hand_of(rivals: "2s 3c 7h 3d Js  2d -- 4d 5d 6d  Qs Qc 5s 8c Qd"))
   tab = open_at(hand)
   (width, height) = each((1280, 720), (390, 800))
   tab.resize(width, height)
@@ -182,8 +173,7 @@ test "a notice of the rival's slide covers nothing, and goes at your next step" 
 
 test "you're told whether a card that you slide will stay hidden" {
   (columns, ending) = each((1, "It stays hidden for now."), (2, "Its column is exposed next."))
-  var hand = checked_to(columns, hand_of())
-  hand.bet([0; 3], [0; 3])
+  hand = checked_to_slide(columns, hand_of())
   expect prompt(open_at(hand))[1].ends_with(ending)
 }
 

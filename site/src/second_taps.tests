@@ -1,6 +1,6 @@
 // A tap can put another button under the finger, and a second tap there mustn't press it unseen.
 import test_tabs { BoundingBox, BrowserTab, css, open_tab, wait }
-import ./rules/samples { checked_to, hand_in, hand_of }
+import ./rules/samples { hand_in, hand_of, one_slide_from_winning }
 import ./session { storage_key }
 import ./table_helpers { confirm, drawn_rows, open_at, open_last_showdown, prompt, saved_at }
 
@@ -66,10 +66,7 @@ test "Rematch and Choose a rival ignore taps for a second after the summary open
 
 test "a match is counted once, however its summary is tapped" {
   set_time_limit(120s)
-  var hand = checked_to(4, hand_of(your_chips: 187))
-  hand.bet([1, 1, 1], [1, 0, 0])
-  hand.answer(:rival, [false; 3])
-  tab = on_phone(open_at(hand, rival: "dex"))
+  tab = on_phone(open_at(one_slide_from_winning(), rival: "dex"))
   confirm(tab, "Stay and show down")
   tab.tap("Finish the match")
   wait(600ms)

@@ -2,7 +2,7 @@
 import test_tabs { BrowserTab, css }
 import ./looking_back/histories { crowded_hand }
 import ./rules/hand { Phase }
-import ./rules/samples { checked_to, hand_in, hand_of }
+import ./rules/samples { checked_to, checked_to_slide, hand_in, hand_of }
 import ./table_helpers { confirm, drawn_rows, open_after, open_at }
 
 with test_tabs
@@ -22,8 +22,7 @@ test "Tab reaches every control on the table, and the bar never hides the one wi
 
 test "nor does it when a notice has made it taller" {
   set_time_limit(120s)
-  var hand = checked_to(3, hand_of(rivals: "2s 3c 7h 3d Js  2d -- 4d 5d 6d  Qs Qc 5s 8c Qd"))
-  hand.bet([0; 3], [0; 3])
+  hand = checked_to_slide(3, hand_of(rivals: "2s 3c 7h 3d Js  2d -- 4d 5d 6d  Qs Qc 5s 8c Qd"))
   tab = open_at(hand)
   tab.resize(320, 568)
   confirm(tab, "Stay and expose column 4")

@@ -1,6 +1,6 @@
 // Tabs share one saved match. A tab that has been asleep may act before it hears of a change.
 import test_tabs { BrowserTab, css, open_tab, wait }
-import ./rules/samples { checked_to, hand_of, near_flush, weak_rows }
+import ./rules/samples { checked_to, hand_of, match_won_by_folds, near_flush, weak_rows }
 import ./session { storage_key }
 import ./table_helpers { confirm, drawn_rows, open_at, prompt, saved_at }
 
@@ -44,10 +44,7 @@ test "a lobby that's behind can't replace a match, and so dodge its loss" {
 }
 
 test "leaving a match that's over doesn't resign one that another tab has begun" {
-  var won = checked_to(1, hand_of(your_chips: 187))
-  won.bet([1; 3], [0; 3])
-  won.answer(:rival, [false; 3])
-  tab = open_at(won)
+  tab = open_at(match_won_by_folds())
   expect tab.is_visible("Finish the match")
   save_behind(tab, saved_at(hand_of()))
   tab.click("Leave")

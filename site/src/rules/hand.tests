@@ -1,5 +1,5 @@
 import ./cards { parse_cards }
-import ./samples { checked_to, hand_of, slots_of, your_sample }
+import ./samples { checked_to, checked_to_slide, hand_of, slots_of, your_sample }
 import ./sight { cards_among }
 
 fn gains(hand: Hand) -> List<Int>? { (try hand.outcomes()).map(outcome => outcome.gain()) }
@@ -18,8 +18,7 @@ test "a hand has four wagers at rising limits, and then the rows are compared" {
 }
 
 test "a slide can turn a row that was lost" {
-  var hand = checked_to(4, hand_of())
-  hand.bet([0; 3], [0; 3])
+  var hand = checked_to_slide(4, hand_of())
   expect hand.slide(0, none) fails Refusal.cannot_slide
   expect hand.slide(9, 3) fails Refusal.cannot_slide
   hand.slide(9, none)

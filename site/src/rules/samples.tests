@@ -2,7 +2,7 @@
 import ./cards { parse_card }
 import ./hand { Hand, Phase }
 import ./layout { Layout, Slots }
-import ./pots { Chips, Pots }
+import ./pots { Bets, Chips, Pots }
 
 // A full house, a four-flush, and a pair that's one card short.
 pub const your_sample = "Ks Kh Kd 4c 4s  Ah Jh 8h 3h 9c  9s 9d -- 2c 6h"
@@ -45,10 +45,31 @@ pub fn checked_to(columns: Int, take hand: Hand) -> Hand {
   hand
 }
 
+// The same, and then both check at that column's wager too.
+pub fn checked_to_slide(columns: Int, take start: Hand) -> Hand {
+  var hand = checked_to(columns, start)
+  hand.bet([0; 3], [0; 3])
+  hand
+}
+
+// The rival folds every row at the first wager, which leaves it too few chips to ante.
+pub fn match_won_by_folds() -> Hand { short_rival_folds(1, [0; 3]) }
+
+// If you stay at this last slide, the showdown leaves the rival too few chips to ante.
+pub fn one_slide_from_winning() -> Hand { short_rival_folds(4, [1, 0, 0]) }
+
+// The rival began the hand with 13 chips. You bet 1 on each row, and it folds where it bet less.
+fn short_rival_folds(columns: Int, rival_bets: Bets) -> Hand {
+  var hand = checked_to(columns, hand_of(your_chips: 187))
+  hand.bet([1; 3], rival_bets)
+  hand.answer(:rival, [false; 3])
+  hand
+}
+
 pub fn hand_in(phase: Phase) -> Hand {
   if phase == :arranging { return hand_of() }
+  if phase == :sliding { return checked_to_slide(2, hand_of()) }
   var hand = checked_to(if phase == :showdown { 5 } else { 2 }, hand_of())
   if phase == :answering { hand.bet([0; 3], [2; 3]) }
-  if phase == :sliding { hand.bet([0; 3], [0; 3]) }
   hand
 }
