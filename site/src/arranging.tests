@@ -1,12 +1,12 @@
 import test_tabs { css }
 import ./rules/samples { hand_of }
-import ./table_helpers { drawn_rows, open_at, your_holdings }
+import ./table_helpers { drawn_rows, open_at, sample_rows, your_holdings }
 
 with test_tabs
 
 test "two cards swap, and a card swaps with the gap" {
   tab = open_at(hand_of())
-  expect drawn_rows(tab) == ["Ks Kh Kd 4c 4s", "Ah Jh 8h 3h 9c", "9s 9d -- 2c 6h"]
+  expect drawn_rows(tab) == sample_rows
   tab.click("nine of clubs")
   tab.click("six of hearts")
   expect your_holdings(tab) == ["Full house, kings over fours", "Flush, ace high", "Three nines"]

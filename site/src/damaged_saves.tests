@@ -3,11 +3,11 @@ import test_tabs { css, open_blank_tab }
 import ./looking_back/histories { folded_hand }
 import ./rules/samples { checked_to, hand_of }
 import ./session { storage_key }
-import ./table_helpers { confirm, open_after, saved_at }
+import ./table_helpers { click_and_wait, confirm, open_after, records, saved_at, silence }
 
 with test_tabs
 
-const records = `"records": [["odile", {"won": 3, "lost": 2, "drawn": 1}]]`
+const saved_records = `"records": [["odile", {"won": 3, "lost": 2, "drawn": 1}]]`
 const word_bytes = ascii_set_where(c => c is 'a'..='z' | '0'..='9' | '_')
 
 // Where each name, word and number starts and ends.
@@ -36,22 +36,22 @@ test "whatever is wrong with a saved match, it's loaded or you're told, and your
     tab.store(
       :local,
       storage_key,
-      "{saved[..start]}{damage}{saved[end..saved.size - 1]}, {records}\}",
+      "{saved[..start]}{damage}{saved[end..saved.size - 1]}, {saved_records}\}",
     )
     is_loaded = tab.is_visible("Leave")
     expect is_loaded != (tab.count(css(".alert")) == 1)
     if is_loaded {
       tab.click("Leave")
-      confirm(tab, "Resign")
+      click_and_wait(tab, "Resign")
     }
 
-    expect tab.texts(css("article small"))[2] == "Won 3, lost 2, drawn 1"
+    expect records(tab)[2] == "Won 3, lost 2, drawn 1"
   }
 }
 
 test "a match isn't loaded if a history doesn't end with the chips that were paid" {
   tab = open_after(folded_hand())
-  tab.click("Mute")
+  silence(tab)
   if each(true, false) { confirm(tab, "Deal hand 2") }
   saved = tab.stored(:local, storage_key) else panic("the match wasn't saved")
   (match_so_far, some(histories)) = saved.cut_text(`"histories"`) else panic("it has no histories")

@@ -1,11 +1,9 @@
 import test_tabs { BoundingBox, BrowserTab, css, wait }
 import ./rules/hand { Phase }
 import ./rules/samples { checked_to_slide, hand_in, hand_of, near_flush, weak_rows }
-import ./table_helpers { drawn_rows, open_at }
+import ./table_helpers { drawn_rows, open_at, sample_rows }
 
 with test_tabs
-
-const as_dealt: List<Text> = ["Ks Kh Kd 4c 4s", "Ah Jh 8h 3h 9c", "9s 9d -- 2c 6h"]
 
 test "dragging swaps two cards, and leaves neither picked up" {
   tab = open_at(hand_of())
@@ -19,14 +17,14 @@ test "a finger can tap two cards or drag one, and a touch that's canceled moves 
   tab.finger_down("ace of hearts", 10.0, 10.0)
   tab.finger_move("your gap", 10.0, 10.0)
   tab.cancel_touch()
-  expect drawn_rows(tab) == as_dealt and tab.count(css(".carried")) == 0
+  expect drawn_rows(tab) == sample_rows and tab.count(css(".carried")) == 0
   tab.finger_down("ace of hearts", 10.0, 10.0)
   tab.finger_move("your gap", 10.0, 10.0)
   tab.finger_up()
   expect drawn_rows(tab)[2] == "9s 9d Ah 2c 6h"
   tab.tap("ace of hearts")
   tab.tap("your gap")
-  expect drawn_rows(tab) == as_dealt
+  expect drawn_rows(tab) == sample_rows
 }
 
 fn carry_to_gap(tab: BrowserTab, card: Str) {
@@ -41,7 +39,7 @@ test "a drag is dropped by Escape, or when the hand moves on under it" {
   carry_to_gap(tab, "nine of clubs")
   if each(true, false) { tab.press("escape") } else { tab.press_in("Lock in", "enter") }
   tab.pointer_up()
-  expect drawn_rows(tab) == as_dealt and tab.count(css(".carried")) == 0
+  expect drawn_rows(tab) == sample_rows and tab.count(css(".carried")) == 0
 }
 
 test "a drag is dropped by Undo, unless there's nothing to undo" {
@@ -55,14 +53,14 @@ test "a drag is dropped by Undo, unless there's nothing to undo" {
   tab.press("u")
   expect tab.count(css(".carried")) == 0
   tab.pointer_up()
-  expect drawn_rows(tab) == as_dealt and tab.count(css(".picked")) == 0
+  expect drawn_rows(tab) == sample_rows and tab.count(css(".picked")) == 0
 }
 
 test "between wagers, only a hidden card can be dragged, and only into the gap" {
   tab = open_at(checked_to_slide(2, hand_of()))
   tab.drag("ace of hearts, exposed", "your gap")
   tab.drag("nine of clubs", "six of hearts")
-  expect drawn_rows(tab) == as_dealt and tab.is_visible("A card can only slide into your gap.")
+  expect drawn_rows(tab) == sample_rows and tab.is_visible("A card can only slide into your gap.")
   tab.drag("nine of clubs", "your gap")
   expect drawn_rows(tab) == ["Ks Kh Kd 4c 4s", "Ah Jh 8h 3h --", "9s 9d 9c 2c 6h"]
 
@@ -70,7 +68,7 @@ test "between wagers, only a hidden card can be dragged, and only into the gap" 
   expect drawn_rows(tab) == ["Ks Kh Kd 4c 4s", "Ah Jh 8h 3h --", "9s 9d 9c 2c 6h"]
   expect tab.is_visible("You get only one slide before each column.")
   tab.drag("nine of clubs", "your gap")
-  expect drawn_rows(tab) == as_dealt
+  expect drawn_rows(tab) == sample_rows
 }
 
 test "a card that's let go over the bar doesn't swap with one behind it" {
@@ -81,7 +79,7 @@ test "a card that's let go over the bar doesn't swap with one behind it" {
   tab.point_at(css("footer"), 30.0, 50.0)
   expect tab.count(css(".carried")) == 1
   tab.pointer_up()
-  expect drawn_rows(tab) == as_dealt
+  expect drawn_rows(tab) == sample_rows
 }
 
 // The dragged card is drawn a little larger, so this compares middles.

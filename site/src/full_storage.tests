@@ -41,6 +41,8 @@ test "in any phase and any window, it stays in view and clear of the buttons" {
   phase = each(Phase.arranging, Phase.betting, Phase.answering, Phase.sliding, Phase.showdown)
   tab = open_at(hand_in(phase))
   tab.set_storage_full(true)
+
+  // Muting is saved, so it brings the warning without leaving the phase.
   tab.click("Mute")
   for (width, height) in [
     (320, 568), (480, 320), (667, 375), (800, 600), (1000, 520), (1280, 720),

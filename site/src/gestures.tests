@@ -3,7 +3,7 @@ import test_tabs { BrowserTab, css, wait }
 import ./rules/hand { Phase }
 import ./rules/samples { hand_in }
 import ./session { storage_key }
-import ./table_helpers { open_at, prompt }
+import ./table_helpers { open_at, prompt, silence }
 
 with test_tabs
 
@@ -12,11 +12,10 @@ fn state_of(tab: BrowserTab) -> (Text?, List<Text>, List<Text>) {
   (tab.stored(:local, storage_key), prompt(tab), tab.texts(css("[aria-pressed=true], .picked")))
 }
 
-// With no sound, the simulated browser will do, and it's much quicker than Chromium.
 fn open_in_each_phase() -> BrowserTab {
   phase = each(Phase.arranging, Phase.betting, Phase.answering, Phase.sliding, Phase.showdown)
   tab = open_at(hand_in(phase))
-  tab.click("Mute")
+  silence(tab)
   tab
 }
 

@@ -4,17 +4,17 @@ import ./looking_back/histories { eventful_hand }
 import ./rules/samples { match_won_by_folds }
 import ./session { storage_key }
 import ./table_helpers {
-  confirm, drawn_rows, open_after, open_at, open_moment, play_hand, prompt, seen_back, stacks,
+  advance, confirm, drawn_rows, open_after, open_at, open_moment, play_hand, prompt, seen_back,
+  silence, stacks,
 }
 
 with test_tabs
 
 const first_hand = "Look back at hand 1, +11"
 
-// With no sound, the simulated browser will do.
 fn at_second_hand() -> BrowserTab {
   tab = open_after(eventful_hand())
-  tab.click("Mute")
+  silence(tab)
   confirm(tab, "Deal hand 2")
   confirm(tab, "Lock in")
   tab
@@ -88,7 +88,7 @@ test "each line of the summary opens its hand, until the rematch" {
   loop {
     play_hand(tab)
     paid.push(stacks(tab))
-    confirm(tab, css("#advance"))
+    advance(tab)
     if tab.is_visible("Rematch") { break }
   }
 

@@ -3,7 +3,7 @@ import ./rules/samples {
   checked_to, checked_to_slide, hand_of, one_slide_from_winning, rival_sample, your_sample,
 }
 import ./session { storage_key }
-import ./table_helpers { confirm, drawn_rows, open_at, stacks }
+import ./table_helpers { advance, click_and_wait, confirm, drawn_rows, open_at, records, stacks }
 
 with test_tabs
 
@@ -20,7 +20,7 @@ test "a whole match is played, and its ledger agrees with the stacks" {
       expect tab.count(css(".piece .face")) == 14 and tab.count(css(".piece .gap")) == 1
       expect tab.texts(css(".purse strong, .pot .total")).sum(number) == 200
       if tab.is_visible("Fold on the bottom row") { tab.click("Fold on the bottom row") }
-      confirm(tab, css("#advance"))
+      advance(tab)
     }
 
     expect tab.count(css(".rivals .face")) == 14 and tab.count(css(".rivals .gap")) == 1
@@ -50,7 +50,7 @@ test "a match ends early when the rival can't ante, and the win is counted once"
   tab.press("escape")
   confirm(tab, "Finish the match")
   tab.click("Choose a rival")
-  expect tab.texts(css("article small")) == ["Won 1, lost 0", "Not played yet", "Not played yet"]
+  expect records(tab) == ["Won 1, lost 0", "Not played yet", "Not played yet"]
 }
 
 test "exactly the antes are enough to play on, and a chip less isn't" {
@@ -70,11 +70,11 @@ test "exactly the antes are enough to play on, and a chip less isn't" {
 test "leaving a match asks first, and counts as a loss" {
   tab = open_at(hand_of())
   tab.click("Leave")
-  confirm(tab, "Keep playing")
+  click_and_wait(tab, "Keep playing")
   expect tab.is_visible("Lock in")
   tab.click("Leave")
   tab.click("Resign")
-  expect tab.texts(css("article small")) == ["Not played yet", "Won 0, lost 1", "Not played yet"]
+  expect records(tab) == ["Not played yet", "Won 0, lost 1", "Not played yet"]
 }
 
 test "a saved match that breaks the rules isn't loaded" {
@@ -100,13 +100,13 @@ test "a match that can't be read doesn't take your record with it, and you're to
   saved = tab.stored(:local, storage_key) else panic("the match wasn't saved")
   tab.store(:local, storage_key, saved.replace(`"arranging"`, `"betting"`))
   tab.reload()
-  expect tab.texts(css("article small")) == ["Not played yet", "Won 0, lost 1", "Not played yet"]
+  expect records(tab) == ["Not played yet", "Won 0, lost 1", "Not played yet"]
   expect tab.is_visible("Your saved game couldn't be read in full, so any match in it has gone.")
 
   tab.click("Play Odile")
   tab.click("Leave")
   tab.click("Resign")
   tab.reload()
-  expect tab.texts(css("article small")) == ["Not played yet", "Won 0, lost 1", "Won 0, lost 1"]
+  expect records(tab) == ["Not played yet", "Won 0, lost 1", "Won 0, lost 1"]
   expect tab.count(css(".alert")) == 0
 }

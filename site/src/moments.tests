@@ -1,9 +1,8 @@
 // What each moment of a look back shows.
 import test_tabs { BrowserTab, css, role }
 import ./looking_back/histories { eventful_hand, folded_hand, locked_in, tied_hand, wager }
-import ./rules/cards { Suit }
 import ./rules/samples { your_sample }
-import ./table_helpers { open_moment, seen_back }
+import ./table_helpers { drawn_card, open_moment, seen_back }
 
 with test_tabs
 
@@ -17,8 +16,7 @@ fn past_row(tab: BrowserTab, place: Str) -> Text {
 }
 
 fn past_card(tab: BrowserTab, slot: Str) -> Text {
-  suit = Suit.all.first_where(suit => tab.count(css("{slot} .{suit.name}")) == 1)
-  word = suit.map(it => tab.texts(css(slot))[0] + it.name.first_bytes(1)) else "--"
+  word = drawn_card(tab, slot)
   if tab.count(css("{slot} .unseen")) == 1 { "[{word}]" } else { word }
 }
 

@@ -1,7 +1,8 @@
 import test_tabs { css, open_tab, wait }
 import ./rules/samples { checked_to, checked_to_slide, hand_of, near_flush, slots_of, weak_rows }
 import ./table_helpers {
-  confirm, drawn_rows, open_at, pot_totals, prompt, rival_holdings, stacks, your_holdings,
+  confirm, drawn_rows, open_at, pot_totals, prompt, rival_holdings, sample_rows, stacks,
+  your_holdings,
 }
 
 with test_tabs
@@ -82,7 +83,7 @@ test "a slide is previewed, and can be changed or taken back, but only one card 
 
   tab.click(each("your gap", "nine of clubs, exposed"))
   confirm(tab, "Stay and expose column 4")
-  expect drawn_rows(tab) == ["Ks Kh Kd 4c 4s", "Ah Jh 8h 3h 9c", "9s 9d -- 2c 6h"]
+  expect drawn_rows(tab) == sample_rows
 }
 
 test "one message at a time says why a card can't move" {

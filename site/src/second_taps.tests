@@ -2,7 +2,10 @@
 import test_tabs { BoundingBox, BrowserTab, css, open_tab, wait }
 import ./rules/samples { hand_in, hand_of, one_slide_from_winning }
 import ./session { storage_key }
-import ./table_helpers { confirm, drawn_rows, open_at, open_last_showdown, prompt, saved_at }
+import ./table_helpers {
+  click_and_wait, confirm, drawn_rows, open_at, open_last_showdown, prompt, records, saved_at,
+  silence,
+}
 
 with test_tabs
 
@@ -73,7 +76,7 @@ test "a match is counted once, however its summary is tapped" {
   for label in ["Rematch", "Choose a rival"] { tab.tap(label) }
   wait(700ms)
   tab.tap("Choose a rival")
-  expect tab.texts(css("article small")) == ["Won 1, lost 0", "Not played yet", "Not played yet"]
+  expect records(tab) == ["Won 1, lost 0", "Not played yet", "Not played yet"]
 }
 
 test "Leave ignores taps for a second after a look back closes" {
@@ -104,7 +107,7 @@ fn expect_wait_of_a_second(tab: BrowserTab, label: Str) {
 test "Lock in waits for a second after a deal by a key, or in another tab" {
   set_time_limit(120s)
   tab = open_at(hand_in(:showdown))
-  tab.click("Mute")
+  silence(tab)
   if each(true, false) { tab.press("n") } else { open_tab("/").click("Deal hand 2") }
   expect_wait_of_a_second(tab, "Lock in")
 }
@@ -118,7 +121,7 @@ test "it waits when Play finds that another tab has dealt already" {
 
 test "it doesn't wait after a move of the cards, in this tab or another" {
   tab = open_at(hand_of())
-  tab.click("Mute")
+  silence(tab)
   mover = if each(true, false) { tab } else { open_tab("/") }
   mover.click("By rank")
   tab.click("Lock in")
@@ -146,7 +149,7 @@ test "Leave waits for a second after any dialog closes, however that's done, but
   )
 
   tab = if opener == "Leave" { open_at(hand_of()) } else { open_last_showdown(forgotten: 1) }
-  confirm(tab, opener)
+  click_and_wait(tab, opener)
   if each(true, false) { tab.click(closer) } else { tab.press("escape") }
   if each(true, false) {
     expect_wait_of_a_second(tab, "Leave")
@@ -181,24 +184,24 @@ fn open_screen(screen: Screen, width: Int, height: Int) -> BrowserTab {
 
   tab.set_frame_rate(4)
   tab.resize(width, height)
-  if screen == :rules { confirm(tab, "Rules") }
-  if screen == :look_back { confirm(tab, "Look back") }
+  if screen == :rules { click_and_wait(tab, "Rules") }
+  if screen == :look_back { click_and_wait(tab, "Look back") }
   if screen is :summary | :no_look_back {
     confirm(tab, "Finish the match")
     tab.focus("Rematch")
   }
 
-  if screen == :no_look_back { confirm(tab, "Look back at hand 5") }
+  if screen == :no_look_back { click_and_wait(tab, "Look back at hand 5") }
   if screen == :warning {
     tab.set_storage_full(true)
-    confirm(tab, "By rank")
+    click_and_wait(tab, "By rank")
   }
 
   if screen == :toast {
     ended = tab.stored(:local, storage_key)
     tab.store(:local, storage_key, saved_at(hand_of()))
     tab.store(:local, storage_key, ended, is_heard: false)
-    confirm(tab, "By rank")
+    click_and_wait(tab, "By rank")
   }
 
   tab

@@ -3,7 +3,7 @@ import test_tabs { BrowserTab, css }
 import ./looking_back/histories { crowded_hand }
 import ./rules/hand { Phase }
 import ./rules/samples { checked_to, checked_to_slide, hand_in, hand_of }
-import ./table_helpers { confirm, drawn_rows, open_after, open_at }
+import ./table_helpers { advance, confirm, drawn_rows, open_after, open_at }
 
 with test_tabs
 
@@ -98,7 +98,7 @@ test "a look back's cards are as large as the table's, and its words stay in the
 test "the summary shows all five columns, with nothing to scroll sideways" {
   set_time_limit(120s)
   tab = open_at(checked_to(5, hand_of(your_chips: 130)))
-  while not tab.is_visible("Rematch") { confirm(tab, css("#advance")) }
+  while not tab.is_visible("Rematch") { advance(tab) }
   for width in [320, 360, 400] {
     tab.resize(width, 568)
     expect tab.texts(css("th")) == ["Hand", "Top", "Middle", "Bottom", "Total"]

@@ -8,12 +8,16 @@ import ./rules/history { History }
 import ./rules/showdown { Outcome }
 import ./session { storage_key }
 
+// The deals `your_sample` and `near_flush`, as `drawn_rows` reads them before any move.
+pub const sample_rows: List<Text> = ["Ks Kh Kd 4c 4s", "Ah Jh 8h 3h 9c", "9s 9d -- 2c 6h"]
+pub const near_flush_rows: List<Text> = ["Ah Kh 3s 9h 4h", "Qs Qd 7c 7d 2h", "8c 8s Jd 5c --"]
+
 // Opens the page at this hand, as if it had been saved there.
 pub fn open_at(hand: Hand, rival: Str = "prudence") -> BrowserTab {
   open_saved(saved_at(hand, rival: rival))
 }
 
-fn open_saved(saved: Str) -> BrowserTab {
+pub fn open_saved(saved: Str) -> BrowserTab {
   tab = open_blank_tab()
   tab.store(:local, storage_key, saved)
   tab.visit("/")
@@ -69,15 +73,25 @@ pub fn seen_back(tab: BrowserTab, selector: Str) -> List<Text> {
   tab.texts(css(".look-back {selector}"))
 }
 
-// Presses the main button, which has to have this label.
-pub fn confirm(tab: BrowserTab, label: Str) {
-  tab.click(label)
+// A test that plays a sound needs Chromium. With none, the simulated browser may do, and it's much
+// quicker.
+pub fn silence(tab: BrowserTab) { tab.click("Mute") }
+
+// Clicks, and then waits until no button would take the next click for a second tap.
+pub fn click_and_wait(tab: BrowserTab, target: Str) {
+  tab.click(target)
   wait(1s)
 }
 
+// Presses the main button, whatever it says.
+pub fn advance(tab: BrowserTab) { click_and_wait(tab, css("#advance")) }
+
+// Presses the main button, which has to have this label.
+pub fn confirm(tab: BrowserTab, label: Str) { click_and_wait(tab, css("#advance", text: label)) }
+
 // Takes the main button's choice at every step, until the hand's showdown.
 pub fn play_hand(tab: BrowserTab) {
-  while tab.count(css(".verdict")) == 0 { confirm(tab, css("#advance")) }
+  while tab.count(css(".verdict")) == 0 { advance(tab) }
 }
 
 pub fn prompt(tab: BrowserTab) -> List<Text> { tab.texts(css(".prompt > *")) }
@@ -85,6 +99,9 @@ pub fn your_holdings(tab: BrowserTab) -> List<Text> { tab.texts(css(".yours .hol
 pub fn rival_holdings(tab: BrowserTab) -> List<Text> { tab.texts(css(".rivals .holding")) }
 pub fn stacks(tab: BrowserTab) -> List<Text> { tab.texts(css(".purse strong")) }
 pub fn pot_totals(tab: BrowserTab) -> List<Text> { tab.texts(css(".pot .total")) }
+
+// Your record against each rival, as the lobby gives it.
+pub fn records(tab: BrowserTab) -> List<Text> { tab.texts(css("article small")) }
 
 // Reads your cards from their drawings, by where each one is placed.
 pub fn drawn_rows(tab: BrowserTab) -> List<Text> {
@@ -104,7 +121,8 @@ fn digit_after(name: Str, style: Str) -> Int {
   Int(rest.trim().bytes[0] - '0')
 }
 
-fn drawn_card(tab: BrowserTab, piece: Str) -> Text {
-  suit = Suit.all.first_where(suit => tab.count(css("{piece} .{suit.name}")) == 1) else return "--"
-  tab.texts(css(piece))[0] + suit.name.first_bytes(1)
+// Reads the card that's drawn in an element, or "--" for the gap.
+pub fn drawn_card(tab: BrowserTab, place: Str) -> Text {
+  suit = Suit.all.first_where(suit => tab.count(css("{place} .{suit.name}")) == 1) else return "--"
+  tab.texts(css(place))[0] + suit.name.first_bytes(1)
 }

@@ -1,16 +1,14 @@
 // Tabs share one saved match. A tab that has been asleep may act before it hears of a change.
-import test_tabs { BrowserTab, css, open_tab, wait }
+import test_tabs { BrowserTab, open_tab, wait }
 import ./rules/samples { checked_to, hand_of, match_won_by_folds, near_flush, weak_rows }
 import ./session { storage_key }
-import ./table_helpers { confirm, drawn_rows, open_at, prompt, saved_at }
+import ./table_helpers { click_and_wait, confirm, drawn_rows, open_at, prompt, records, saved_at }
 
 with test_tabs
 
 fn save_behind(tab: BrowserTab, saved: Str) {
   tab.store(:local, storage_key, saved, is_heard: false)
 }
-
-fn records(tab: BrowserTab) -> List<Text> { tab.texts(css("article small")) }
 
 test "a tab that's behind can't rearrange cards that have since been exposed" {
   tab = open_at(hand_of())
@@ -58,7 +56,7 @@ test "two tabs that resign at once lose one match, and not the next one too" {
   second.click("Leave")
   second.click("Resign")
   second.click("Play Dex")
-  confirm(first, "Resign")
+  click_and_wait(first, "Resign")
   expect first.is_visible("Lock in")
   second.click("Leave")
   second.click("Resign")

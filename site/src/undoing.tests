@@ -5,11 +5,13 @@ import ./rules/hand { Phase }
 import ./rules/layout { Slot }
 import ./rules/samples { hand_in, hand_of, near_flush, weak_rows }
 import ./session { storage_key }
-import ./table_helpers { confirm, drawn_rows, open_at, pot_totals, prompt, stacks, your_holdings }
+import ./table_helpers {
+  advance, drawn_rows, near_flush_rows, open_at, pot_totals, prompt, silence, stacks, your_holdings,
+}
 
 with test_tabs
 
-const as_dealt: List<Text> = ["Ah Kh 3s 9h 4h", "Qs Qd 7c 7d 2h", "8c 8s Jd 5c --"]
+// The rows of `near_flush` after one move.
 const with_flush: List<Text> = ["Ah Kh 2h 9h 4h", "Qs Qd 7c 7d 3s", "8c 8s Jd 5c --"]
 const with_gap: List<Text> = ["Ah Kh -- 9h 4h", "Qs Qd 7c 7d 2h", "8c 8s Jd 5c 3s"]
 
@@ -22,17 +24,19 @@ fn make_flush(tab: BrowserTab) {
 
 // Locks in, and takes the main button's choices until the first slide.
 fn go_to_slide(tab: BrowserTab) {
-  while prompt(tab)[0] != "Move your gap?" { confirm(tab, css("#advance")) }
+  while prompt(tab)[0] != "Move your gap?" { advance(tab) }
 }
 
 test "Undo takes back a swap, and is disabled before and after" {
   tab = open_deal()
   tab.press("u")
-  expect drawn_rows(tab) == as_dealt and tab.is_disabled("Undo") and stacks(tab) == ["90", "90"]
+  expect drawn_rows(tab) == near_flush_rows
+    and tab.is_disabled("Undo")
+    and stacks(tab) == ["90", "90"]
   make_flush(tab)
   expect your_holdings(tab)[0] == "Flush, ace high" and stacks(tab) == ["90", "90"]
   tab.click("Undo")
-  expect drawn_rows(tab) == as_dealt and your_holdings(tab)[0] == "Four-flush, ace high"
+  expect drawn_rows(tab) == near_flush_rows and your_holdings(tab)[0] == "Four-flush, ace high"
   expect tab.is_disabled("Undo") and stacks(tab) == ["90", "90"]
 }
 
@@ -43,7 +47,7 @@ test "each press takes back one move, and the same sort twice is one move" {
   suggested = drawn_rows(tab)
   tab.click("By rank")
   tab.click("By rank")
-  for rows in [suggested, with_flush, as_dealt] {
+  for rows in [suggested, with_flush, near_flush_rows] {
     expect drawn_rows(tab) != rows
     tab.click("Undo")
     expect drawn_rows(tab) == rows
@@ -57,9 +61,9 @@ test "Undo puts down a card that's picked up" {
   make_flush(tab)
   tab.click("queen of spades")
   tab.click("Undo")
-  expect drawn_rows(tab) == as_dealt and tab.count(css(".picked")) == 0
+  expect drawn_rows(tab) == near_flush_rows and tab.count(css(".picked")) == 0
   tab.click("eight of clubs")
-  expect drawn_rows(tab) == as_dealt and tab.texts(css(".picked")) == ["8"]
+  expect drawn_rows(tab) == near_flush_rows and tab.texts(css(".picked")) == ["8"]
   expect tab.is_disabled("Undo")
 }
 
@@ -80,7 +84,7 @@ test "one press takes back a slide, however many were tried" {
   tab.click("three of spades")
   expect drawn_rows(tab) == with_gap
   tab.click("Undo")
-  expect drawn_rows(tab) == as_dealt and tab.is_visible("Stay and expose column 2")
+  expect drawn_rows(tab) == near_flush_rows and tab.is_visible("Stay and expose column 2")
   expect tab.is_disabled("Undo")
   expect (pot_totals(tab), stacks(tab), tab.stored(:local, storage_key)) == before
 }
@@ -90,7 +94,7 @@ test "a slide that you've put back leaves nothing to undo" {
   go_to_slide(tab)
   tab.click("two of hearts")
   if each(true, false) { tab.press("escape") } else { tab.click("your gap") }
-  expect drawn_rows(tab) == as_dealt and tab.is_disabled("Undo")
+  expect drawn_rows(tab) == near_flush_rows and tab.is_disabled("Undo")
 }
 
 test "Undo doesn't go back past the lock-in or a confirmed slide, or into the last hand" {
@@ -104,7 +108,7 @@ test "Undo doesn't go back past the lock-in or a confirmed slide, or into the la
   expect drawn_rows(tab) == with_flush and tab.is_disabled("Undo")
   tab.click("three of spades")
   while not tab.is_visible("Lock in") {
-    confirm(tab, css("#advance"))
+    advance(tab)
     expect tab.is_disabled("Undo")
   }
 }
@@ -127,7 +131,7 @@ test "U, Ctrl+Z and Cmd+Z undo, and a move that was undone doesn't come back" {
   tab.press("u")
   expect drawn_rows(tab) == with_gap
   tab.press("u")
-  expect drawn_rows(tab) == as_dealt
+  expect drawn_rows(tab) == near_flush_rows
 }
 
 test "with nothing to undo, its keys leave your card picked up, and your bets and answers chosen" {
@@ -161,7 +165,7 @@ test "two quick presses undo two moves, and the keys still work once that has di
   make_flush(tab)
   tab.click("By rank")
   tab.double_click("Undo")
-  expect drawn_rows(tab) == as_dealt and tab.is_disabled("Undo")
+  expect drawn_rows(tab) == near_flush_rows and tab.is_disabled("Undo")
   tab.press("n")
   expect prompt(tab)[0] == "Wager 1 of 4"
 }
@@ -171,7 +175,7 @@ test "Undo works when nothing can be saved" {
   tab.set_storage_full(true)
   make_flush(tab)
   tab.click("By rank")
-  for rows in [with_flush, as_dealt] {
+  for rows in [with_flush, near_flush_rows] {
     tab.press("u")
     expect drawn_rows(tab) == rows
   }
@@ -186,7 +190,7 @@ test "after any moves, each Undo brings back just what was saved before the late
 ) {
   set_time_limit(120s)
   tab = open_deal()
-  tab.click("Mute")
+  silence(tab)
 
   // A swap there and back has the page save the deal in its own words.
   for slot in [0, 1, 0, 1] { tab.press_in(css("#slot-{slot}"), "enter") }
@@ -216,5 +220,5 @@ test "after any moves, each Undo brings back just what was saved before the late
     tab.press("u")
   }
 
-  expect drawn_rows(tab) == as_dealt and tab.is_disabled("Undo")
+  expect drawn_rows(tab) == near_flush_rows and tab.is_disabled("Undo")
 }
