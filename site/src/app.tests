@@ -73,3 +73,8 @@ fn all_that_shows(hand: Hand) -> List<Text> {
   tab.close()
   shown
 }
+
+test "nothing that's pressed at random breaks the page" {
+  set_time_limit(120s)
+  open_at(checked_to(each(1, 4), hand_of())).run_random_steps(80)
+}

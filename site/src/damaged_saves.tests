@@ -3,12 +3,46 @@ import test_tabs { css, open_blank_tab }
 import ./looking_back/histories { folded_hand }
 import ./rules/samples { checked_to, hand_of }
 import ./session { storage_key }
-import ./table_helpers { click_and_wait, confirm, open_after, records, saved_at, silence }
+import ./table_helpers { click_and_wait, confirm, open_after, open_at, records, saved_at, silence }
 
 with test_tabs
 
 const saved_records = `"records": [["odile", {"won": 3, "lost": 2, "drawn": 1}]]`
 const word_bytes = ascii_set_where(c => c is 'a'..='z' | '0'..='9' | '_')
+
+test "a saved match that breaks the rules isn't loaded" {
+  tab = open_at(hand_of())
+  saved = tab.stored(:local, storage_key) else panic("the match wasn't saved")
+  tab.store(:local, storage_key, saved.replace(`"gap":12`, `"gap":3`))
+  tab.reload()
+  tab.click("Play Dex")
+  expect tab.is_visible("Lock in")
+}
+
+test "nor is one that waits for the rival, since no step could move it on" {
+  var hand = checked_to(1, hand_of())
+  hand.bet([2, 0, 0], [0; 3])
+  expect open_at(hand).is_visible("Play Dex")
+}
+
+test "a match that can't be read doesn't take your record with it, and you're told" {
+  tab = open_at(hand_of())
+  tab.click("Leave")
+  tab.click("Resign")
+  tab.click("Play Dex")
+  saved = tab.stored(:local, storage_key) else panic("the match wasn't saved")
+  tab.store(:local, storage_key, saved.replace(`"arranging"`, `"betting"`))
+  tab.reload()
+  expect records(tab) == ["Not played yet", "Won 0, lost 1", "Not played yet"]
+  expect tab.is_visible("Your saved game couldn't be read in full, so any match in it has gone.")
+
+  tab.click("Play Odile")
+  tab.click("Leave")
+  tab.click("Resign")
+  tab.reload()
+  expect records(tab) == ["Not played yet", "Won 0, lost 1", "Won 0, lost 1"]
+  expect tab.count(css(".alert")) == 0
+}
 
 // Where each name, word and number starts and ends.
 fn words_in(text: Str) -> List<(Int, Int)> {

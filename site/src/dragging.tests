@@ -158,14 +158,3 @@ test "a card that's held at the window's foot doesn't make the page any longer" 
   expect page.y + page.height > 599.0
   expect_held_at(tab, 40.0, 590.0)
 }
-
-test "each card is drawn over its own slot, on a desk and on a phone" {
-  tab = open_at(hand_of())
-  (width, height) = each((1280, 720), (860, 600), (768, 1024), (390, 800), (320, 640))
-  tab.set_reduced_motion(true)
-  tab.resize(width, height)
-  wait(1s)
-  (drawing, slot) = (tab.bounding_box(css(".piece", text: "6")), tab.bounding_box("six of hearts"))
-  expect (drawing.x - slot.x).abs() < 1.0 and (drawing.y - slot.y).abs() < 1.0
-  expect not tab.overflows_horizontally(css("html"))
-}

@@ -1,12 +1,21 @@
 // The game goes on when nothing can be saved, so the warning mustn't get in its way.
 import test_tabs { BrowserTab, css, open_tab, role, wait }
 import ./rules/hand { Phase }
-import ./rules/samples { hand_in }
-import ./table_helpers { drawn_rows, open_at }
+import ./rules/samples { hand_in, hand_of }
+import ./table_helpers { confirm, drawn_rows, open_at, prompt }
 
 with test_tabs
 
 const warning = "Your changes couldn't be saved on this device."
+
+test "the game goes on when it can't be saved" {
+  tab = open_at(hand_of())
+  tab.set_storage_full(true)
+  confirm(tab, "Lock in")
+  expect prompt(tab)[0] == "Wager 1 of 4"
+  confirm(tab, "Check all")
+  expect tab.count(css(".news")) == 3
+}
 
 fn expect_warning_beside_buttons(tab: BrowserTab, height: Int) {
   for distance in [-2000.0, 100.0, 2000.0] {

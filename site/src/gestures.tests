@@ -1,7 +1,7 @@
 // A step can't be taken back, so one gesture never does more than its first press did.
 import test_tabs { BrowserTab, css, wait }
 import ./rules/hand { Phase }
-import ./rules/samples { hand_in }
+import ./rules/samples { hand_in, hand_of }
 import ./session { storage_key }
 import ./table_helpers { open_at, prompt, silence }
 
@@ -19,6 +19,17 @@ fn open_in_each_phase() -> BrowserTab {
   tab
 }
 
+test "holding N locks in, and doesn't go on to play the hand" {
+  tab = open_at(hand_of())
+  tab.key_down("n")
+  for _ in 0..20 {
+    wait(100ms)
+    tab.key_repeat("n")
+  }
+
+  expect prompt(tab)[0] == "Wager 1 of 4"
+}
+
 test "in any phase, a key that's held does no more than it did as it went down" {
   set_time_limit(120s)
   tab = open_in_each_phase()
@@ -34,6 +45,23 @@ test "in any phase, a key that's held does no more than it did as it went down" 
     tab.key_up(key)
     tab.focus(if tab.count(css("dialog")) == 0 { css("#advance") } else { "Close" })
   }
+}
+
+test "a double click on Lock in exposes one column, and doesn't skip the wager" {
+  tab = open_at(hand_of())
+  tab.double_click("Lock in")
+  expect prompt(tab)[0] == "Wager 1 of 4"
+  expect tab.texts(css(".rivals text")) == ["A", "6", "Q"]
+  expect tab.texts(css(".lane:first-child .choices button")) == ["Check", "1", "2"]
+  expect tab.is_disabled("nine of clubs")
+}
+
+test "a slow double click doesn't skip the wager either" {
+  tab = open_at(hand_of())
+  tab.click("Lock in")
+  wait(450ms)
+  tab.click(css("#advance"))
+  expect prompt(tab)[0] == "Wager 1 of 4"
 }
 
 test "in any phase, two clicks within half a second are one step, and a later click is another" {

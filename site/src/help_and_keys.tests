@@ -86,27 +86,3 @@ test "S suggests a split, and Escape puts a card back" {
   tab.press_in("your gap", "enter")
   expect drawn_rows(tab)[1] == "Ah Jh 8h 6h 3h"
 }
-
-test "holding N locks in, and doesn't go on to play the hand" {
-  tab = open_at(hand_of())
-  tab.key_down("n")
-  for _ in 0..20 {
-    wait(100ms)
-    tab.key_repeat("n")
-  }
-
-  expect prompt(tab)[0] == "Wager 1 of 4"
-}
-
-test "in a small window, Tab brings the bottom row's bets out from behind the bar" {
-  tab = open_at(checked_to(2, hand_of()))
-  tab.resize(390, 640)
-  tab.press_in("Bet 4 on the middle row", "tab")
-  expect tab.is_focused("Check on the bottom row")
-  expect not tab.bounding_box(css(":focus")).overlaps(tab.bounding_box(css("footer")))
-}
-
-test "nothing that's pressed at random breaks the page" {
-  set_time_limit(120s)
-  open_at(checked_to(each(1, 4), hand_of())).run_random_steps(80)
-}

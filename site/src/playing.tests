@@ -1,4 +1,4 @@
-import test_tabs { css, open_tab, wait }
+import test_tabs { css, wait }
 import ./rules/samples { checked_to, checked_to_slide, hand_of, near_flush, slots_of, weak_rows }
 import ./table_helpers {
   confirm, drawn_rows, open_at, pot_totals, prompt, rival_holdings, sample_rows, stacks,
@@ -6,23 +6,6 @@ import ./table_helpers {
 }
 
 with test_tabs
-
-test "locking in exposes one column, and a double click doesn't skip the wager" {
-  tab = open_at(hand_of())
-  tab.double_click("Lock in")
-  expect prompt(tab)[0] == "Wager 1 of 4"
-  expect tab.texts(css(".rivals text")) == ["A", "6", "Q"]
-  expect tab.texts(css(".lane:first-child .choices button")) == ["Check", "1", "2"]
-  expect tab.is_disabled("nine of clubs")
-}
-
-test "nor does a slow double click" {
-  tab = open_at(hand_of())
-  tab.click("Lock in")
-  wait(450ms)
-  tab.click(css("#advance"))
-  expect prompt(tab)[0] == "Wager 1 of 4"
-}
 
 test "the last wager, a slide and the showdown pay what they should" {
   tab = open_at(checked_to(4, hand_of(rivals: "2d 3d 4d 5d 6d  2s 3c 7h Js Qd  Qs Qc Qh 8c --")))
@@ -126,22 +109,6 @@ test "when you take every row, the rival takes none" {
   tab = open_at(checked_to(5, hand), rival: "dex")
   expect tab.texts(css(".rivals text")).join(" ") == "5 6 2 8 K 10 2 4 gap K J 3 6 A 10"
   expect prompt(tab)[1] == "You took 3 rows, and Dex took none."
-}
-
-test "a step in another tab clears a slide that was being tried in this one" {
-  tab = open_at(checked_to_slide(3, hand_of()))
-  tab.click("nine of clubs")
-  confirm(open_tab("/"), "Stay and expose column 4")
-  expect prompt(tab)[0] == "Wager 4 of 4" and drawn_rows(tab)[2] == "9s 9d -- 2c 6h"
-}
-
-test "the game goes on when it can't be saved" {
-  tab = open_at(hand_of())
-  tab.set_storage_full(true)
-  confirm(tab, "Lock in")
-  expect prompt(tab)[0] == "Wager 1 of 4"
-  confirm(tab, "Check all")
-  expect tab.count(css(".news")) == 3
 }
 
 test "you're told when the rival fills an exposed gap, but not a hidden one" {

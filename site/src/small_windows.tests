@@ -1,5 +1,5 @@
 // In a narrow window the bar stays at the bottom, over the table. Zooming in makes a window narrow.
-import test_tabs { BrowserTab, css }
+import test_tabs { BrowserTab, css, wait }
 import ./looking_back/histories { crowded_hand }
 import ./rules/hand { Phase }
 import ./rules/samples { checked_to, checked_to_slide, hand_in, hand_of }
@@ -12,6 +12,14 @@ fn open_small(phase: Phase) -> BrowserTab {
   tab = open_at(hand_in(phase))
   tab.resize(width, height)
   tab
+}
+
+test "in a small window, Tab brings the bottom row's bets out from behind the bar" {
+  tab = open_at(checked_to(2, hand_of()))
+  tab.resize(390, 640)
+  tab.press_in("Bet 4 on the middle row", "tab")
+  expect tab.is_focused("Check on the bottom row")
+  expect not tab.bounding_box(css(":focus")).overlaps(tab.bounding_box(css("footer")))
 }
 
 test "Tab reaches every control on the table, and the bar never hides the one with the focus" {
@@ -70,6 +78,17 @@ test "wherever on the bar a card is let go, it moves nothing" {
   }
 
   expect drawn_rows(tab) == before
+}
+
+test "each card is drawn over its own slot, on a desk and on a phone" {
+  tab = open_at(hand_of())
+  (width, height) = each((1280, 720), (860, 600), (768, 1024), (390, 800), (320, 640))
+  tab.set_reduced_motion(true)
+  tab.resize(width, height)
+  wait(1s)
+  (drawing, slot) = (tab.bounding_box(css(".piece", text: "6")), tab.bounding_box("six of hearts"))
+  expect (drawing.x - slot.x).abs() < 1.0 and (drawing.y - slot.y).abs() < 1.0
+  expect not tab.overflows_horizontally(css("html"))
 }
 
 test "a look back's cards are as large as the table's, and its words stay in their lanes" {

@@ -1,6 +1,8 @@
 // Tabs share one saved match. A tab that has been asleep may act before it hears of a change.
 import test_tabs { BrowserTab, open_tab, wait }
-import ./rules/samples { checked_to, hand_of, match_won_by_folds, near_flush, weak_rows }
+import ./rules/samples {
+  checked_to, checked_to_slide, hand_of, match_won_by_folds, near_flush, weak_rows,
+}
 import ./session { storage_key }
 import ./table_helpers { click_and_wait, confirm, drawn_rows, open_at, prompt, records, saved_at }
 
@@ -8,6 +10,13 @@ with test_tabs
 
 fn save_behind(tab: BrowserTab, saved: Str) {
   tab.store(:local, storage_key, saved, is_heard: false)
+}
+
+test "a step in another tab clears a slide that was being tried in this one" {
+  tab = open_at(checked_to_slide(3, hand_of()))
+  tab.click("nine of clubs")
+  confirm(open_tab("/"), "Stay and expose column 4")
+  expect prompt(tab)[0] == "Wager 4 of 4" and drawn_rows(tab)[2] == "9s 9d -- 2c 6h"
 }
 
 test "a tab that's behind can't rearrange cards that have since been exposed" {
