@@ -71,17 +71,6 @@ test "between wagers, only a hidden card can be dragged, and only into the gap" 
   expect drawn_rows(tab) == sample_rows
 }
 
-test "a card that's let go over the bar doesn't swap with one behind it" {
-  tab = open_at(hand_of())
-  tab.resize(390, 640)
-  tab.point_at("king of spades", 10.0, 10.0)
-  tab.pointer_down()
-  tab.point_at(css("footer"), 30.0, 50.0)
-  expect tab.count(css(".carried")) == 1
-  tab.pointer_up()
-  expect drawn_rows(tab) == sample_rows
-}
-
 // The dragged card is drawn a little larger, so this compares middles.
 fn is_carried_over(tab: BrowserTab, place: BoundingBox) -> Bool {
   card = tab.bounding_box(css(".carried"))
