@@ -1,8 +1,11 @@
 import test_tabs { css, open_tab, wait }
 import ./rules/samples {
-  checked_to, checked_to_slide, hand_of, one_slide_from_winning, rival_sample, your_sample,
+  checked_to, checked_to_slide, close_hand, hand_of, one_slide_from_winning, rival_sample,
+  your_sample,
 }
-import ./table_helpers { advance, click_and_wait, confirm, drawn_rows, open_at, records, stacks }
+import ./table_helpers {
+  advance, click_and_wait, confirm, drawn_rows, open_at, open_saved, records, saved_at, stacks,
+}
 
 with test_tabs
 
@@ -50,6 +53,16 @@ test "a match ends early when the rival can't ante, and the win is counted once"
   confirm(tab, "Finish the match")
   tab.click("Choose a rival")
   expect records(tab) == ["Won 1, lost 0", "Not played yet", "Not played yet"]
+}
+
+test "a match that ends level is drawn" {
+  hand = checked_to_slide(4, close_hand(your_chips: 99))
+  tab = open_saved(saved_at(hand, rival: "dex", even_hands: 3))
+  expect tab.is_visible("Hand 5 of 5")
+  confirm(tab, "Stay and show down")
+  confirm(tab, "Finish the match")
+  expect tab.texts(css(".summary h2")) == ["The match is drawn"]
+  expect tab.is_visible("You finish with 100 chips to Dex's 100.")
 }
 
 test "exactly the antes are enough to play on, and a chip less isn't" {

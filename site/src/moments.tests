@@ -1,7 +1,9 @@
 // What each moment of a look back shows.
 import test_tabs { BrowserTab, css, role }
-import ./looking_back/histories { eventful_hand, folded_hand, locked_in, tied_hand, wager }
-import ./rules/samples { your_sample }
+import ./looking_back/histories {
+  checked_down, eventful_hand, folded_hand, locked_in, tied_hand, wager,
+}
+import ./rules/samples { checked_to, close_hand, your_sample }
 import ./table_helpers { drawn_card, open_moment, seen_back }
 
 with test_tabs
@@ -73,6 +75,16 @@ test "the result has each row's gain, and the stacks that were paid" {
   expect seen_back(tab, ".verdict") == ["Row won +21", "You folded −8", "You folded −2"]
   expect seen_back(tab, ".purse strong") == ["111", "89"]
   expect tab.count(css(".was-hidden")) == 0 and tab.count(css(".look-back .beaten")) == 3
+}
+
+test "only the result tints the lanes that were won, and greys the rows that lost" {
+  tab = open_moment(checked_down([checked_to(1, close_hand())]), 9)
+  expect seen_back(tab, ":is(.is-yours, .is-rivals, .beaten)").is_empty()
+  tab.press("right")
+  expect seen_back(tab, ".is-yours small") == ["Middle pot"]
+  expect seen_back(tab, ".is-rivals small") == ["Bottom pot"]
+  expect seen_back(tab, ".rivals .beaten text") == ["10", "10", "8", "7", "3"]
+  expect seen_back(tab, ".yours .beaten text") == ["J", "7", "6", "4", "gap"]
 }
 
 test "a hand that's folded at once has three moments" {

@@ -1,7 +1,11 @@
 import test_tabs { css, wait }
-import ./rules/samples { checked_to, checked_to_slide, hand_of, near_flush, slots_of, weak_rows }
+import ./looking_back/histories { checked_down, slide, wager }
+import ./rules/history { History }
+import ./rules/samples {
+  checked_to, checked_to_slide, close_hand, hand_of, near_flush, slots_of, weak_rows,
+}
 import ./table_helpers {
-  confirm, drawn_rows, open_at, pot_totals, prompt, rival_holdings, sample_rows, stacks,
+  confirm, drawn_rows, open_after, open_at, pot_totals, prompt, rival_holdings, sample_rows, stacks,
   your_holdings,
 }
 
@@ -69,6 +73,20 @@ test "a slide is previewed, and can be changed or taken back, but only one card 
   expect drawn_rows(tab) == sample_rows
 }
 
+test "a slide along its own row leaves that row short" {
+  tab = open_at(checked_to_slide(1, close_hand()), rival: "dex")
+  tab.click("six of clubs")
+  expect prompt(tab)[1]
+    == "The six of clubs moves along the bottom row, which stays short. It stays hidden for now."
+  tab.click("six of clubs")
+  expect prompt(tab)[0] == "Move your gap?" and drawn_rows(tab)[2] == "Js 7d 6c 4d --"
+}
+
+test "the slide after the fourth wager is your last chance" {
+  tab = open_at(checked_to_slide(4, close_hand()), rival: "dex")
+  expect prompt(tab)[0] == "Last chance to move your gap"
+}
+
 test "one message at a time says why a card can't move" {
   tab = open_at(checked_to_slide(1, hand_of(near_flush, weak_rows)), rival: "dex")
   for _ in 0..3 {
@@ -89,6 +107,33 @@ test "one message at a time says why a card can't move" {
 test "a short stack lowers the limit" {
   tab = open_at(checked_to(4, hand_of(your_chips: 14)))
   expect tab.texts(css(".lane:first-child .choices button")) == ["Check", "1"]
+}
+
+test "a stack that can't cover a chip on each row leaves only checks" {
+  tab = open_at(checked_to(1, close_hand(your_chips: 11)), rival: "dex")
+  expect tab.texts(css(".purse span"))[0] == "1 chip"
+  expect prompt(tab)[1]
+    == "One stack is too short to cover a bet on each open row, so you both check."
+  for key in ["1", "2", "3"] { tab.press(key) }
+  expect tab.texts(css("#advance")) == ["Check all"]
+}
+
+test "a gain of one is one chip" {
+  tab = open_at(checked_to(5, close_hand()), rival: "dex")
+  expect tab.texts(css(".verdict")) == ["Split pot ±0", "Row won +3", "Row lost −2"]
+  expect prompt(tab)[0] == "You win 1 chip" and stacks(tab) == ["101", "99"]
+}
+
+test "the rival calls your bet on a row that you then lose, and you break even" {
+  var history: History = [checked_to(1, close_hand())]
+  wager(edit history, [0, 0, 1], [0; 3])
+  called = open_after(history)
+  expect called.texts(css(".news")) == ["You both checked", "You both checked", "Dex called your 1"]
+  expect pot_totals(called) == ["10", "6", "6"]
+
+  slide(edit history, none, none)
+  ended = open_after(checked_down(history))
+  expect prompt(ended)[0] == "You break even" and ended.texts(css(".progress button")) == ["±0"]
 }
 
 test "a tie is shown as a split pot" {

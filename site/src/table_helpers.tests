@@ -25,12 +25,13 @@ pub fn open_saved(saved: Str) -> BrowserTab {
 }
 
 // A save whose chips don't add up is refused, so if the stacks aren't even, an earlier hand
-// accounts for that.
-pub fn saved_at(hand: Hand, rival: Str = "prudence") -> Text {
+// accounts for that. Before that one come `even_hands` in which every pot was split.
+pub fn saved_at(hand: Hand, rival: Str = "prudence", even_hands: Int = 0) -> Text {
   lead = hand.pots.your_start - 100
   split = Outcome { winner: none, is_by_fold: false, stake: 2 }
   decided = Outcome { ..split, winner: if lead > 0 { :you } else { :rival }, stake: lead.abs() }
-  earlier = List.filled(if lead == 0 { 0 } else { 1 }, [decided, split, split])
+  var earlier = List.filled(even_hands, [split; 3])
+  if lead != 0 { earlier.push([decided, split, split]) }
   json.fill(`{"game": {"rival": ?, "hand": ?, "earlier_hands": ?}}`, rival, hand, earlier)
 }
 

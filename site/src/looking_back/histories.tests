@@ -32,6 +32,16 @@ pub fn slide(edit history: History, yours: Slot?, rivals: Slot?) {
 
 pub fn latest(history: History) -> Hand { history.last() else panic("it wasn't locked in") }
 
+// From a wager to the showdown, both sides check and stay.
+pub fn checked_down(take history: History) -> History {
+  while latest(history).phase != :showdown {
+    wager(edit history, [0; 3], [0; 3])
+    slide(edit history, none, none)
+  }
+
+  history
+}
+
 // Each side folds or slides at some point, and you win 11 chips.
 pub fn eventful_hand() -> History {
   var history = locked_in("Ah Kh -- 9h 4h  Qs Qd 7c 7d 3s  8c 8s Jd 5c 2h", dex_sample)
@@ -62,12 +72,7 @@ pub fn tied_hand(rivals_last_card: Str = "5c") -> History {
   )
   wager(edit history, [2, 0, 0], [2, 0, 0])
   slide(edit history, 6, none)
-  for _ in 0..3 {
-    wager(edit history, [0; 3], [0; 3])
-    slide(edit history, none, none)
-  }
-
-  history
+  checked_down(history)
 }
 
 // The pots grow as large as they can, both sides slide in secret, and the last wager has every

@@ -34,6 +34,15 @@ pub fn hand_of(
   Hand(layout_of(yours), layout_of(rivals), Pots(your_chips))
 }
 
+// The top row is tied, the middle is yours and the bottom is the rival's.
+pub fn close_hand(your_chips: Chips = 100) -> Hand {
+  hand_of(
+    "Ks Kd 9c 5h 2s  Qh Qc 8d 4s 3h  Js 7d 6c 4d --",
+    "Kh Kc 9d 5s 2d  Th Tc 8s 7c 3d  Jh 7h 6s 5c --",
+    your_chips,
+  )
+}
+
 // Both sides check and leave their gaps alone, until this many columns are exposed.
 pub fn checked_to(columns: Int, take hand: Hand) -> Hand {
   hand.lock_in()
