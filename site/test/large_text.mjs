@@ -3,6 +3,7 @@
 import assert from "node:assert/strict"
 import { setTimeout as sleep } from "node:timers/promises"
 import { withBrowser } from "./support/browser.mjs"
+import { handOf } from "./support/saves.mjs"
 
 const fontSizes = [16, 17, 18, 19, 20, 21, 22, 23, 24]
 
@@ -70,16 +71,8 @@ async function check(tab, screen) {
 
 // A match against Prudence at its last deal, in which the earlier hands' figures are wide.
 function lastDeal(yours, rivals) {
-  const suits = { s: "spades", h: "hearts", c: "clubs", d: "diamonds" }
-  const layout = text => {
-    const words = text.split(/ +/)
-    const slots = words.map(([rank, suit]) => rank === "-" ? null : { rank: "23456789TJQKA".indexOf(rank) + 2, suit: suits[suit] })
-    return { slots, gap: words.indexOf("--"), exposed: 0 }
-  }
-
-  const rows = [5, 3, 2].map(stake => ({ stake, your_bet: 0, rival_bet: 0, standing: "level" }))
   const sweep = winner => [25, 23, 22].map(stake => ({ winner, is_by_fold: false, stake }))
-  const hand = { yours: layout(yours), rivals: layout(rivals), pots: { rows, your_start: 100 }, phase: "arranging" }
+  const hand = handOf(yours, rivals)
   return JSON.stringify({ game: { rival: "prudence", hand, earlier_hands: ["you", "rival", "rival", "you"].map(sweep) } })
 }
 
