@@ -1,6 +1,7 @@
 import widgets/dialog
 import widgets/toasts
 import ./career { Career }
+import ./saved_match
 import ./second_taps
 import ./session
 import ./sound
@@ -12,9 +13,9 @@ import ./views/look_back { LookBack }
 import ./views/summary { Summary }
 import ./views/top_bar { TopBar }
 
-// No handler changes the saved match or the records but by `session.save`, which makes one move.
-claim never uses Storage.set except [session.save, sound.toggle]
-claim never uses Career.make except [session.make_if_current]
+// No handler changes the saved match or the records but by `save_move`, which makes one move.
+claim never uses Storage.set except [saved_match.save_move, sound.toggle]
+claim never uses Career.make except [saved_match.make_if_current]
 
 // Each handler draws new seeds for its move. Their ranges differ, so they can't be one draw.
 claim before Career.make(seeds: used) {
@@ -24,7 +25,7 @@ claim before Career.make(seeds: used) {
 view Page() {
   <div class="app dark" on.keydown={commands.press(event)}>
     <TopBar/>
-    if session.current is some(game) {
+    if saved_match.current is some(game) {
       <CardTable game={game}/>
       if session.shows_summary { <Summary game={game}/> }
       <LookBack game={game}/>

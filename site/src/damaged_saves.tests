@@ -2,7 +2,7 @@
 import test_tabs { css, open_blank_tab }
 import ./looking_back/histories { folded_hand }
 import ./rules/samples { checked_to, hand_of }
-import ./session { storage_key }
+import ./saved_match { storage_key }
 import ./table_helpers { click_and_wait, confirm, open_after, open_at, records, saved_at, silence }
 
 with test_tabs

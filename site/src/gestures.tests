@@ -2,7 +2,7 @@
 import test_tabs { BrowserTab, css, wait }
 import ./rules/hand { Phase }
 import ./rules/samples { hand_in, hand_of }
-import ./session { storage_key }
+import ./saved_match { storage_key }
 import ./table_helpers { open_at, prompt, silence }
 
 with test_tabs

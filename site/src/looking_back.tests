@@ -2,7 +2,7 @@
 import test_tabs { BrowserTab, css, open_tab }
 import ./looking_back/histories { eventful_hand }
 import ./rules/samples { match_won_by_folds }
-import ./session { storage_key }
+import ./saved_match { storage_key }
 import ./table_helpers {
   advance, confirm, drawn_rows, open_after, open_at, open_moment, play_hand, prompt, seen_back,
   silence, stacks,

@@ -1,7 +1,7 @@
 // A tap can put another button under the finger, and a second tap there mustn't press it unseen.
 import test_tabs { BoundingBox, BrowserTab, css, open_tab, wait }
 import ./rules/samples { hand_in, hand_of, one_slide_from_winning }
-import ./session { storage_key }
+import ./saved_match { storage_key }
 import ./table_helpers {
   click_and_wait, confirm, drawn_rows, open_at, open_last_showdown, prompt, records, saved_at,
   silence,

@@ -1,10 +1,7 @@
-// The match that's being played. It's saved after every step, so a reload neither loses a good hand
-// nor escapes a bad one.
-import storage
+// Your moves, and what you've chosen for the next one.
 import widgets/dialog
 import widgets/toasts
-import ./career { Career, Move, Record, Records, is_move }
-import ./dealing { Seeds }
+import ./career { Move }
 import ./draft { Draft }
 import ./game { Game }
 import ./orders { Order }
@@ -13,39 +10,29 @@ import ./rules/layout { Row, Slot, Slots }
 import ./rules/pots { Chips }
 import ./rules/showdown { total_gain }
 import ./rules/steps { Step }
+import ./saved_match
 import ./second_taps
 import ./sound { Cue }
 import ./wording { describe_filled_gap }
 
-pub const storage_key = "one-card-short"
-
 // This is the usual setting, for which a page can't ask.
 const double_click_time = 500ms
 
-// The records are also read by themselves, so that they outlast a match that can't be read.
-live records = storage.slot(storage_key, Records())
-
-// If another tab takes a step, this tab's draft is for a moment that has passed.
-live saved = storage.slot(storage_key, Career(@records.value), on.outside_change: start_afresh())
-
-pub live is_save_unreadable = @saved.is_unreadable
-pub live current = @saved.value.game
 pub var plan = Draft {}
 pub var shows_summary = false
 
 // What the rival's latest slide showed, until the next step.
 pub var notice: Text? = none
 
-pub live phase = @current?.hand.phase
-live your_layout = @current.map(game => game.hand.sight(:you).own)
+live your_layout = saved_match.current.map(game => game.hand.sight(:you).own)
 
 // The slot whose card you've picked up, or have slid without yet confirming it.
 pub live lifted = if @plan.slide is none { @plan.picked } else { @your_layout?.gap }
 
-pub live can_undo = @phase is some(now) and @plan.can_undo(now)
+pub live can_undo = saved_match.phase is some(now) and @plan.can_undo(now)
 
 // The cards that you're splitting, in whatever order.
-live dealt = if @phase == :arranging {
+live dealt = if saved_match.phase == :arranging {
   @your_layout.map(layout => Set.of(layout.cards()))
 } else {
   none
@@ -60,18 +47,16 @@ task watch_deals {
   }
 }
 
-pub fn start(rival: Rival) { _ = make(:start(rival), @current) }
-
-pub fn record_against(rival: Rival) -> Record { @saved.value.record(rival) }
+pub fn start(rival: Rival) { _ = try_move(:start(rival), saved_match.current) }
 
 pub fn close_summary() { @shows_summary = false }
 
 pub action leave() {
   skip if running
 
-  seen = copy @current
-  if @saved.value.is_in_match() and not await asks_to_resign() { return }
-  _ = make(:leave, seen)
+  seen = copy saved_match.current
+  if saved_match.is_unfinished and not await asks_to_resign() { return }
+  _ = try_move(:leave, seen)
 }
 
 fn asks_to_resign() -> Bool {
@@ -85,7 +70,7 @@ fn asks_to_resign() -> Bool {
 
 // While you're arranging, one press picks a card up and the next swaps it. Later, a press slides.
 pub fn press(slot: Slot) {
-  match @phase {
+  match saved_match.phase {
     some(:arranging) => if @plan.picked is some(first) {
       swap(first, slot)
     } else {
@@ -99,7 +84,7 @@ pub fn press(slot: Slot) {
 // Both slots are as they're drawn, so a card that you've slid is dragged from where the gap was.
 pub fn drop_card(from: Slot, to: Slot) {
   layout = @your_layout else return
-  if @phase == :arranging {
+  if saved_match.phase == :arranging {
     swap(from, to)
   } else if to == layout.gap or (from == layout.gap and to == @plan.slide) {
     choose_slide(from)
@@ -139,19 +124,19 @@ pub fn lay_out(order: Order) {
 
 fn rearrange(take slots: Slots) {
   before = @your_layout?.slots else return
-  if play(:arrange(slots)) { @plan.remember(before, slots) }
+  if take_step(:arrange(slots)) { @plan.remember(before, slots) }
 }
 
 pub fn undo() {
-  now = @phase else return
-  if @plan.undo(now) is some(step) { _ = play(step) }
+  now = saved_match.phase else return
+  if @plan.undo(now) is some(step) { _ = take_step(step) }
 }
 
 pub fn set_bet(row: Row, amount: Chips) { @plan.bets[row] = amount }
 pub fn set_call(row: Row, calls: Bool) { @plan.calls[row] = calls }
 
 pub fn cycle_choice(row: Row) {
-  game = @current else return
+  game = saved_match.current else return
   @plan.cycle(game.hand, row)
 }
 
@@ -162,11 +147,11 @@ pub fn put_back() { @plan.put_back() }
 pub action advance() {
   skip if running
 
-  now = @phase else return
+  now = saved_match.phase else return
   if @plan.step(now) is some(step) {
-    _ = play(step)
-  } else if @saved.value.is_in_match() {
-    _ = make(:deal_next, @current)
+    _ = take_step(step)
+  } else if saved_match.is_unfinished {
+    _ = try_move(:deal_next, saved_match.current)
   } else {
     @shows_summary = true
     second_taps.note_shown(:in_summary)
@@ -175,11 +160,12 @@ pub action advance() {
   await sleep(double_click_time)
 }
 
-// Returns false if the step wasn't taken.
-fn play(step: Step) -> Bool {
-  before = @current?.hand.sight(:you) else return false
-  if not make(:step(step), @current) { return false }
-  game = @current else panic("a step leaves the match on the table")
+// Tries a move within a hand, and then gives its sound and any notice. Returns false if it's
+// dropped.
+fn take_step(step: Step) -> Bool {
+  before = saved_match.current?.hand.sight(:you) else return false
+  if not try_move(:step(step), saved_match.current) { return false }
+  game = saved_match.current else panic("a step leaves the match on the table")
   sound.play(cue_after(step, game))
 
   // This is easy to miss, since a column turns at the same moment.
@@ -198,9 +184,10 @@ fn cue_after(step: Step, game: Game) -> Cue {
   if step is :bet(_) | :answer(_) { :chips } else { :card }
 }
 
-// Returns false, and makes no move, if the match is no longer as it was when you chose the move.
-fn make(move: Move, take seen: Game?) -> Bool {
-  is_made = save(move, seen)
+// Has any move saved, and clears what was chosen before it. If the match is no longer as you had
+// `seen` it, this says so, drops the move and returns false.
+fn try_move(move: Move, take seen: Game?) -> Bool {
+  is_made = saved_match.save_move(move, seen)
   if not is_made { toasts.show("The match has moved on in another tab.") }
 
   // Until the lock-in, the draft keeps the splits that Undo goes back to.
@@ -208,24 +195,7 @@ fn make(move: Move, take seen: Game?) -> Bool {
   is_made
 }
 
-// The move is made on the newest saved match, of which this tab may not have heard yet.
-fn save(move: Move, seen: Game?) -> Bool {
-  claim make_if_current called
-
-  seeds = Seeds { shuffle: Random.below(1 << 52), whim: Random.below(1 << 32) }
-  @saved.change(career => make_if_current(edit career, move, seen, seeds))
-}
-
-fn make_if_current(edit career: Career, move: Move, seen: Game?, seeds: Seeds) -> Bool {
-  claim result == (old career.game == seen)
-  claim if result { is_move(move, career, old career) } else { identical(career, old career) }
-
-  if career.game != seen { return false }
-  career.make(move, seeds) catch _ { panic("the page offered a move that the rules refuse") }
-  true
-}
-
-fn start_afresh() {
+pub fn start_afresh() {
   @plan = Draft {}
   @shows_summary = false
   @notice = none

@@ -6,7 +6,7 @@ import ./rules/cards { Suit }
 import ./rules/hand { Hand }
 import ./rules/history { History }
 import ./rules/showdown { Outcome }
-import ./session { storage_key }
+import ./saved_match { storage_key }
 
 // The deals `your_sample` and `near_flush`, as `drawn_rows` reads them before any move.
 pub const sample_rows: List<Text> = ["Ks Kh Kd 4c 4s", "Ah Jh 8h 3h 9c", "9s 9d -- 2c 6h"]

@@ -3,7 +3,7 @@ import test_tabs { BrowserTab, open_tab, wait }
 import ./rules/samples {
   checked_to, checked_to_slide, hand_of, match_won_by_folds, near_flush, weak_rows,
 }
-import ./session { storage_key }
+import ./saved_match { storage_key }
 import ./table_helpers { click_and_wait, confirm, drawn_rows, open_at, prompt, records, saved_at }
 
 with test_tabs

@@ -4,7 +4,7 @@ import ./orders { Order }
 import ./rules/hand { Phase }
 import ./rules/layout { Slot }
 import ./rules/samples { hand_in, hand_of, near_flush, weak_rows }
-import ./session { storage_key }
+import ./saved_match { storage_key }
 import ./table_helpers {
   advance, drawn_rows, near_flush_rows, open_at, pot_totals, prompt, silence, stacks, your_holdings,
 }

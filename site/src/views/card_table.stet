@@ -2,7 +2,6 @@
 import ../game { Game }
 import ../rules/layout { Row, row_names }
 import ../rules/sight { Sight }
-import ../session
 import ./dock { Dock }
 import ./pot { PotTotal }
 import ./rival_cards { RivalRow }

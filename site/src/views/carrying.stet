@@ -2,6 +2,7 @@
 import page
 import extra/sortable/dragging { Point }
 import ../rules/layout { Slot }
+import ../saved_match
 import ../session
 
 // The card that's being dragged, and how many pixels it is from its slot.
@@ -68,7 +69,7 @@ pub fn cancel() {
 
 // A key or another tab can move the game on in the middle of a drag.
 task let_go {
-  restart on session.current
+  restart on saved_match.current
 
   cancel()
 }

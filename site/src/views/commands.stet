@@ -1,6 +1,7 @@
 // The keyboard's shortcuts.
 import widgets/shortcuts { Command }
 import ../rules/layout { Row }
+import ../saved_match
 import ../session
 import ./carrying
 import ./help
@@ -37,7 +38,7 @@ pub fn press(key: KeyEvent) {
   match shortcut {
     :advance => session.advance()
     :cycle(row) => session.cycle_choice(row)
-    :suggest => if session.phase == :arranging { session.lay_out(:suggested) }
+    :suggest => if saved_match.phase == :arranging { session.lay_out(:suggested) }
     :undo => undo()
     :put_back => {
       carrying.cancel()

@@ -2,6 +2,7 @@
 import notices { Notices }
 import ../game { Game }
 import ../orders { Order }
+import ../saved_match
 import ../second_taps
 import ../session
 import ../wording { prompt_for }
@@ -12,7 +13,9 @@ pub view Dock(game: Game) {
   prompt = prompt_for(game, session.plan)
 
   fn advance(press: PointerEvent) {
-    if session.phase != :arranging or second_taps.is_meant(press, :lock_in) { session.advance() }
+    if saved_match.phase != :arranging or second_taps.is_meant(press, :lock_in) {
+      session.advance()
+    }
   }
 
   <footer id="dock">

@@ -3,6 +3,7 @@ import ../game { hands_in_match }
 import ../rival/characters { Rival }
 import ../rules/cards { parse_cards }
 import ../rules/pots { starting_chips }
+import ../saved_match
 import ../session
 import ./playing_card { CardFace, GapMark }
 import ./portrait { Portrait }
@@ -11,7 +12,7 @@ const nearly_royal = parse_cards("As Ks Qs Js")
 
 pub view Lobby() {
   <main class="lobby">
-    if session.is_save_unreadable {
+    if saved_match.is_unreadable {
       <p class="alert warning" role="status">
         "Your saved game couldn't be read in full, so any match in it has gone."
       </p>
@@ -53,7 +54,7 @@ view Offer(rival: Rival) {
     <div>
       <h3>{rival.title()}</h3>
       <p>{reputation(rival)}</p>
-      <small>{session.record_against(rival).summary()}</small>
+      <small>{saved_match.record_against(rival).summary()}</small>
     </div>
     <button class="primary" on.click={session.start(rival)}>"Play {rival.title()}"</button>
   </article>

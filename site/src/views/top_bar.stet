@@ -1,12 +1,13 @@
 // The bar along the top of every screen.
 import icons { Icon }
+import ../saved_match
 import ../second_taps { is_meant }
 import ../session
 import ../sound
 import ./help
 
 pub view TopBar() {
-  is_seated = session.current is not none
+  is_seated = saved_match.current is not none
 
   <header>
     if is_seated { <h1>"One Card " <em>"Short"</em></h1> }

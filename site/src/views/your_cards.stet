@@ -4,6 +4,7 @@ import icons { Icon }
 import ../rules/cards { Card }
 import ../rules/hand { Hand }
 import ../rules/layout { Layout, Row, Slot, column_of, row_of, slot_at }
+import ../saved_match
 import ../session
 import ./carrying
 import ./playing_card { CardFace, GapMark }
@@ -25,7 +26,7 @@ pub view YourRow(layout: Layout, row: Row) {
 
 view YourSlot(layout: Layout, slot: Slot) {
   name = name_of(layout.slots[slot])
-  is_time_to_move = session.phase is some(:arranging | :sliding)
+  is_time_to_move = saved_match.phase is some(:arranging | :sliding)
 
   <button
     id="slot-{slot}"
