@@ -1,4 +1,5 @@
 @import "stet/look";
+@import "tailwindcss/utilities" layer(utilities);
 @import "./felt.css";
 
 @palette { color: #e9b949; gray: neutral }
@@ -48,9 +49,6 @@ dialog {
 
 /* Where there's no bar to hold Stet's own messages, they're in #notices. */
 .toast, #notices { color: var(--cream); background: var(--night); border-color: var(--gold) }
-
-/* A toast that says why a card can't move has a button only so that it can be replaced. */
-.toast button:empty { display: none }
 
 .gained { color: var(--mint) }
 .lost { color: var(--coral) }

@@ -1,8 +1,6 @@
 import widgets/dialog
-import widgets/toasts
 import ./career { Career }
 import ./saved_match
-import ./second_taps
 import ./session
 import ./sound
 import ./views/card_table { CardTable }
@@ -10,6 +8,7 @@ import ./views/commands
 import ./views/help { Help }
 import ./views/lobby { Lobby }
 import ./views/look_back { LookBack }
+import ./views/messages { Messages }
 import ./views/summary { Summary }
 import ./views/top_bar { TopBar }
 
@@ -34,7 +33,6 @@ view Page() {
     }
     <Help/>
     <dialog.ConfirmDialog/>
-    // A toast's × can lie over Leave.
-    <toasts.ToastList on.pointerup={second_taps.note_shown(:leave)}/>
+    <Messages/>
   </div>
 }

@@ -2,12 +2,9 @@
 import widgets/dialog
 import widgets/toasts
 import ./career { Move }
-import ./draft { Draft }
+import ./drafting
 import ./game { Game }
-import ./orders { Order }
 import ./rival/characters { Rival }
-import ./rules/layout { Row, Slot, Slots }
-import ./rules/pots { Chips }
 import ./rules/showdown { total_gain }
 import ./rules/steps { Step }
 import ./saved_match
@@ -18,22 +15,14 @@ import ./wording { describe_filled_gap }
 // This is the usual setting, for which a page can't ask.
 const double_click_time = 500ms
 
-pub var plan = Draft {}
 pub var shows_summary = false
 
 // What the rival's latest slide showed, until the next step.
 pub var notice: Text? = none
 
-live your_layout = saved_match.current.map(game => game.hand.sight(:you).own)
-
-// The slot whose card you've picked up, or have slid without yet confirming it.
-pub live lifted = if @plan.slide is none { @plan.picked } else { @your_layout?.gap }
-
-pub live can_undo = saved_match.phase is some(now) and @plan.can_undo(now)
-
 // The cards that you're splitting, in whatever order.
 live dealt = if saved_match.phase == :arranging {
-  @your_layout.map(layout => Set.of(layout.cards()))
+  saved_match.current.map(game => Set.of(game.hand.sight(:you).own.cards()))
 } else {
   none
 }
@@ -68,87 +57,13 @@ fn asks_to_resign() -> Bool {
   )
 }
 
-// While you're arranging, one press picks a card up and the next swaps it. Later, a press slides.
-pub fn press(slot: Slot) {
-  match saved_match.phase {
-    some(:arranging) => if @plan.picked is some(first) {
-      swap(first, slot)
-    } else {
-      @plan.picked = slot
-    }
-    some(:sliding) => choose_slide(slot)
-    else => {}
-  }
-}
-
-// Both slots are as they're drawn, so a card that you've slid is dragged from where the gap was.
-pub fn drop_card(from: Slot, to: Slot) {
-  layout = @your_layout else return
-  if saved_match.phase == :arranging {
-    swap(from, to)
-  } else if to == layout.gap or (from == layout.gap and to == @plan.slide) {
-    choose_slide(from)
-  } else if to == @plan.slide {
-    explain("You get only one slide before each column.")
-  } else {
-    explain("A card can only slide into your gap.")
-  }
-}
-
-fn choose_slide(slot: Slot) {
-  layout = @your_layout else return
-  if slot != layout.gap and layout.is_exposed(slot) { explain("An exposed card never moves.") }
-
-  @plan.choose_slide(layout, slot)
-}
-
-// Says why a card can't move, in place of the last reason. Only a toast with a button goes when its
-// caller is stopped, so this has a blank one, which style.css hides.
-action explain(reason: Text) {
-  restart if running
-
-  _ = await toasts.show_with_button(reason, "", duration: 2s)
-}
-
-fn swap(a: Slot, b: Slot) {
-  layout = @your_layout else return
-  var slots = layout.slots
-  slots.swap(a, b)
-  rearrange(slots)
-}
-
-pub fn lay_out(order: Order) {
-  layout = @your_layout else return
-  rearrange(order.slots(layout.cards()))
-}
-
-fn rearrange(take slots: Slots) {
-  before = @your_layout?.slots else return
-  if take_step(:arrange(slots)) { @plan.remember(before, slots) }
-}
-
-pub fn undo() {
-  now = saved_match.phase else return
-  if @plan.undo(now) is some(step) { _ = take_step(step) }
-}
-
-pub fn set_bet(row: Row, amount: Chips) { @plan.bets[row] = amount }
-pub fn set_call(row: Row, calls: Bool) { @plan.calls[row] = calls }
-
-pub fn cycle_choice(row: Row) {
-  game = saved_match.current else return
-  @plan.cycle(game.hand, row)
-}
-
-pub fn put_back() { @plan.put_back() }
-
 // Confirms the draft. One button does so for every step, so the pause keeps a double click from
 // confirming the next step too, unseen.
 pub action advance() {
   skip if running
 
   now = saved_match.phase else return
-  if @plan.step(now) is some(step) {
+  if drafting.draft.step(now) is some(step) {
     _ = take_step(step)
   } else if saved_match.is_unfinished {
     _ = try_move(:deal_next, saved_match.current)
@@ -162,7 +77,7 @@ pub action advance() {
 
 // Tries a move within a hand, and then gives its sound and any notice. Returns false if it's
 // dropped.
-fn take_step(step: Step) -> Bool {
+pub fn take_step(step: Step) -> Bool {
   before = saved_match.current?.hand.sight(:you) else return false
   if not try_move(:step(step), saved_match.current) { return false }
   game = saved_match.current else panic("a step leaves the match on the table")
@@ -191,12 +106,12 @@ fn try_move(move: Move, take seen: Game?) -> Bool {
   if not is_made { toasts.show("The match has moved on in another tab.") }
 
   // Until the lock-in, the draft keeps the splits that Undo goes back to.
-  if is_made and move is :step(:arrange(_)) { put_back() } else { start_afresh() }
+  if is_made and move is :step(:arrange(_)) { drafting.put_back() } else { start_afresh() }
   is_made
 }
 
 pub fn start_afresh() {
-  @plan = Draft {}
+  drafting.clear()
   @shows_summary = false
   @notice = none
 }

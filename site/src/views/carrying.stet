@@ -1,9 +1,9 @@
 // Dragging one of your cards to another slot.
 import page
 import extra/sortable/dragging { Point }
+import ../drafting
 import ../rules/layout { Slot }
 import ../saved_match
-import ../session
 
 // The card that's being dragged, and how many pixels it is from its slot.
 pub data Carried { from: Slot, dx: F64 = 0.0, dy: F64 = 0.0 }
@@ -42,7 +42,7 @@ task follow_slot {
 
 fn put_down() {
   card = @carried.take() else return
-  if slot_under(@drag.pointer) is some(to) and to != card.from { session.drop_card(card.from, to) }
+  if slot_under(@drag.pointer) is some(to) and to != card.from { drafting.drop_card(card.from, to) }
 }
 
 // In a small window, some slots are behind the bar, or scrolled out of sight.

@@ -1,5 +1,6 @@
 // The keyboard's shortcuts.
 import widgets/shortcuts { Command }
+import ../drafting
 import ../rules/layout { Row }
 import ../saved_match
 import ../session
@@ -25,9 +26,9 @@ var listener = shortcuts.Listener()
 
 // Undo also lets go of a card that's being dragged.
 pub fn undo() {
-  if not session.can_undo { return }
+  if not drafting.can_undo { return }
   carrying.cancel()
-  session.undo()
+  drafting.undo()
 }
 
 pub fn press(key: KeyEvent) {
@@ -37,12 +38,12 @@ pub fn press(key: KeyEvent) {
   if key.repeat { return }
   match shortcut {
     :advance => session.advance()
-    :cycle(row) => session.cycle_choice(row)
-    :suggest => if saved_match.phase == :arranging { session.lay_out(:suggested) }
+    :cycle(row) => drafting.cycle_choice(row)
+    :suggest => if saved_match.phase == :arranging { drafting.lay_out(:suggested) }
     :undo => undo()
     :put_back => {
       carrying.cancel()
-      session.put_back()
+      drafting.put_back()
     }
     :ranking => help.show(:ranking)
     :rules => help.show(:rules)

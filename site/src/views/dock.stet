@@ -1,5 +1,6 @@
 // The bar below the table, which says what to do next and has the buttons for it.
 import notices { Notices }
+import ../drafting
 import ../game { Game }
 import ../orders { Order }
 import ../saved_match
@@ -10,7 +11,7 @@ import ./commands
 import ./look_back
 
 pub view Dock(game: Game) {
-  prompt = prompt_for(game, session.plan)
+  prompt = prompt_for(game, drafting.draft)
 
   fn advance(press: PointerEvent) {
     if saved_match.phase != :arranging or second_taps.is_meant(press, :lock_in) {
@@ -30,10 +31,10 @@ pub view Dock(game: Game) {
       </div>
     </div>
     <div class="buttons">
-      <button disabled={not session.can_undo} on.click={commands.undo()}>"Undo"</button>
+      <button disabled={not drafting.can_undo} on.click={commands.undo()}>"Undo"</button>
       if game.hand.phase == :arranging {
         for order in Order.all {
-          <button on.click={session.lay_out(order)}>{order.label}</button>
+          <button on.click={drafting.lay_out(order)}>{order.label}</button>
         }
       } else if game.hand.phase == :showdown {
         <button on.click={look_back.open(game, game.hand_number())}>"Look back"</button>

@@ -1,11 +1,11 @@
 // What goes under a row's pot: your bet, your answer, or the news of how it went.
 import ../draft { bet_choices }
+import ../drafting
 import ../game { Game }
 import ../rival/characters { Rival }
 import ../rules/layout { Row, row_names }
 import ../rules/pots { Chips }
 import ../rules/showdown { Outcome }
-import ../session
 import ../wording { describe_outcome, describe_wager, signed }
 
 pub view Wager(game: Game, row: Row) {
@@ -27,8 +27,8 @@ view BetChoices(row: Row, limit: Chips) {
       <Choice
         row={row}
         label={if amount == 0 { "Check" } else { "Bet {amount}" }}
-        is_chosen={session.plan.bets[row] == amount}
-        on.choose={session.set_bet(row, amount)}
+        is_chosen={drafting.draft.bets[row] == amount}
+        on.choose={drafting.set_bet(row, amount)}
       >
         if amount == 0 { "Check" } else { "{amount}" }
       </Choice>
@@ -37,18 +37,18 @@ view BetChoices(row: Row, limit: Chips) {
 }
 
 view AnswerChoices(row: Row, price: Int) {
-  calls = session.plan.calls[row]
+  calls = drafting.draft.calls[row]
 
   <div class="choices">
     <Choice
       row={row}
       label="Call {price}"
       is_chosen={calls}
-      on.choose={session.set_call(row, true)}
+      on.choose={drafting.set_call(row, true)}
     >
       "Call {price}"
     </Choice>
-    <Choice row={row} label="Fold" is_chosen={not calls} on.choose={session.set_call(row, false)}>
+    <Choice row={row} label="Fold" is_chosen={not calls} on.choose={drafting.set_call(row, false)}>
       "Fold"
     </Choice>
   </div>

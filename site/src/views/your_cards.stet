@@ -1,16 +1,16 @@
 // Your side of the table. The slots stay where they are, and the cards lie in a layer above them,
 // so that a card can glide from one row to another.
 import icons { Icon }
+import ../drafting
 import ../rules/cards { Card }
 import ../rules/hand { Hand }
 import ../rules/layout { Layout, Row, Slot, column_of, row_of, slot_at }
 import ../saved_match
-import ../session
 import ./carrying
 import ./playing_card { CardFace, GapMark }
 
 pub view YourRow(layout: Layout, row: Row) {
-  shown = session.plan.preview(layout)
+  shown = drafting.draft.preview(layout)
   change = shown.strength(row).score() - layout.strength(row).score()
 
   <div class="yours">
@@ -33,9 +33,9 @@ view YourSlot(layout: Layout, slot: Slot) {
     class="plain slot"
     class.loose={layout.can_slide(slot)}
     aria-label={if layout.is_exposed(slot) { "{name}, exposed" } else { name }}
-    aria-pressed={session.lifted == slot}
+    aria-pressed={drafting.lifted == slot}
     disabled={not is_time_to_move}
-    on.click={session.press(slot)}
+    on.click={drafting.press(slot)}
     on.pointerdown={if is_time_to_move and layout.can_slide(slot) { carrying.begin(slot, event) }}
   ></button>
 }
@@ -44,12 +44,12 @@ fn name_of(content: Card?) -> Text { content?.name() else "your gap" }
 
 // Until the showdown, the exposed cards are blue. Then the rows that you lost are greyed.
 pub view YourCards(hand: Hand) {
-  layout = session.plan.preview(hand.sight(:you).own)
+  layout = drafting.draft.preview(hand.sight(:you).own)
   is_over = hand.phase == :showdown
 
   <div
     class="pieces"
-    class.inviting={hand.phase == :sliding and session.plan.slide is none}
+    class.inviting={hand.phase == :sliding and drafting.draft.slide is none}
     aria-hidden="true"
   >
     // An element that changes its place in the document skips its transition, so these are sorted.
@@ -73,7 +73,7 @@ view Piece(content: Card?, slot: Slot, is_exposed: Bool, is_beaten: Bool) {
     class.is-card={content is not none}
     class.exposed={is_exposed}
     class.beaten={is_beaten}
-    class.picked={session.lifted == slot}
+    class.picked={drafting.lifted == slot}
     class.carried={carried is not none}
     style.--dx="{carried?.dx else 0.0}px"
     style.--dy="{carried?.dy else 0.0}px"
