@@ -1,7 +1,6 @@
 import widgets/dialog
 import ./career { Career }
 import ./saved_match
-import ./session
 import ./sound
 import ./views/card_table { CardTable }
 import ./views/commands
@@ -26,7 +25,7 @@ view Page() {
     <TopBar/>
     if saved_match.current is some(game) {
       <CardTable game={game}/>
-      if session.shows_summary { <Summary game={game}/> }
+      if summary.is_open { <Summary game={game}/> }
       <LookBack game={game}/>
     } else {
       <Lobby/>

@@ -1,24 +1,18 @@
-// Your moves, and what you've chosen for the next one.
-import widgets/dialog
+// Your moves in the match. Each is saved, and then clears whatever it has made out of date.
 import widgets/toasts
 import ./career { Move }
 import ./drafting
 import ./game { Game }
 import ./rival/characters { Rival }
-import ./rules/showdown { total_gain }
+import ./rival_notice
 import ./rules/steps { Step }
 import ./saved_match
 import ./second_taps
-import ./sound { Cue }
-import ./wording { describe_filled_gap }
+import ./sound
+import ./views/summary
 
 // This is the usual setting, for which a page can't ask.
 const double_click_time = 500ms
-
-pub var shows_summary = false
-
-// What the rival's latest slide showed, until the next step.
-pub var notice: Text? = none
 
 // The cards that you're splitting, in whatever order.
 live dealt = if saved_match.phase == :arranging {
@@ -38,24 +32,7 @@ task watch_deals {
 
 pub fn start(rival: Rival) { _ = try_move(:start(rival), saved_match.current) }
 
-pub fn close_summary() { @shows_summary = false }
-
-pub action leave() {
-  skip if running
-
-  seen = copy saved_match.current
-  if saved_match.is_unfinished and not await asks_to_resign() { return }
-  _ = try_move(:leave, seen)
-}
-
-fn asks_to_resign() -> Bool {
-  await dialog.confirm(
-    "Resign this match?",
-    detail: "It will count as a loss.",
-    accept: "Resign",
-    decline: "Keep playing",
-  )
-}
+pub fn leave(take seen: Game?) { _ = try_move(:leave, seen) }
 
 // Confirms the draft. One button does so for every step, so the pause keeps a double click from
 // confirming the next step too, unseen.
@@ -68,7 +45,7 @@ pub action advance() {
   } else if saved_match.is_unfinished {
     _ = try_move(:deal_next, saved_match.current)
   } else {
-    @shows_summary = true
+    summary.open()
     second_taps.note_shown(:in_summary)
   }
 
@@ -81,22 +58,9 @@ pub fn take_step(step: Step) -> Bool {
   before = saved_match.current?.hand.sight(:you) else return false
   if not try_move(:step(step), saved_match.current) { return false }
   game = saved_match.current else panic("a step leaves the match on the table")
-  sound.play(cue_after(step, game))
-
-  // This is easy to miss, since a column turns at the same moment.
-  if game.hand.sight(:you).card_in_gap_of(before) is some((card, row)) {
-    @notice = describe_filled_gap(card, row, game.rival)
-  }
-
+  sound.play_after(step, game)
+  rival_notice.show_if_gap_filled(game, before)
   true
-}
-
-fn cue_after(step: Step, game: Game) -> Cue {
-  if game.hand.outcomes() is some(outcomes) {
-    return if total_gain(outcomes) < 0 { :loss } else { :win }
-  }
-
-  if step is :bet(_) | :answer(_) { :chips } else { :card }
 }
 
 // Has any move saved, and clears what was chosen before it. If the match is no longer as you had
@@ -112,6 +76,6 @@ fn try_move(move: Move, take seen: Game?) -> Bool {
 
 pub fn start_afresh() {
   drafting.clear()
-  @shows_summary = false
-  @notice = none
+  summary.close()
+  rival_notice.clear()
 }

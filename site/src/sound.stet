@@ -1,8 +1,11 @@
 // A few quiet sounds, which are made on the spot.
 import browser
 import storage
+import ./game { Game }
+import ./rules/showdown { total_gain }
+import ./rules/steps { Step }
 
-pub type Cue = card | chips | win | loss
+type Cue = card | chips | win | loss
 
 live muted = storage.slot("one-card-short-muted", false)
 pub live is_muted = @muted.value
@@ -24,11 +27,19 @@ fn tune_for(cue: Cue) -> Tune {
   }
 }
 
-pub fn play(cue: Cue) {
+fn cue_after(step: Step, game: Game) -> Cue {
+  if game.hand.outcomes() is some(outcomes) {
+    return if total_gain(outcomes) < 0 { :loss } else { :win }
+  }
+
+  if step is :bet(_) | :answer(_) { :chips } else { :card }
+}
+
+pub fn play_after(step: Step, game: Game) {
   if @is_muted { return }
   if @audio is none and window.supports("AudioContext") { @audio = AudioContext() }
   context = @audio else return
-  tune = tune_for(cue)
+  tune = tune_for(cue_after(step, game))
   for i, note in tune.notes {
     strike(context, note, context.current_time + F64(i) * tune.spacing, tune.fade)
   }

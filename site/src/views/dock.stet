@@ -3,6 +3,7 @@ import notices { Notices }
 import ../drafting
 import ../game { Game }
 import ../orders { Order }
+import ../rival_notice
 import ../saved_match
 import ../second_taps
 import ../session
@@ -27,7 +28,7 @@ pub view Dock(game: Game) {
       <div class="prompt" role="status">
         <h2>{prompt.title}</h2>
         <p>{prompt.detail}</p>
-        if session.notice is some(notice) { <p class="notice">{notice}</p> }
+        if rival_notice.text is some(notice) { <p class="notice">{notice}</p> }
       </div>
     </div>
     <div class="buttons">

@@ -4,6 +4,7 @@ import icons { Icon }
 import extra/data_table
 import widgets/dialog
 import ../game { Game }
+import ../leaving
 import ../rules/showdown { Outcome, total_gain }
 import ../second_taps { is_meant }
 import ../session
@@ -14,13 +15,18 @@ import ./portrait { Mood, Portrait }
 data Line { hand: Int, top: Text, middle: Text, bottom: Text, total: Text }
 pub Line is fields.Fields
 
+pub var is_open = false
+
+pub fn open() { @is_open = true }
+pub fn close() { @is_open = false }
+
 pub view Summary(game: Game) {
   (title, mood) = ending(game)
 
   // An Escape that's still held from closing a look back mustn't close this too.
   <dialog.AlertDialog
     aria-label="The match is over"
-    on.close={session.close_summary()}
+    on.close={close()}
     on.keydown.escape={if event.repeat { event.prevent_default() }}
   >
     <div class="summary">
@@ -32,7 +38,7 @@ pub view Summary(game: Game) {
       <Ledger results={game.results()} on.choose={look_back.open(game, value)}/>
       <p>"Choose a hand to look back at it."</p>
       <div class="row">
-        <button on.click={if is_meant(event, :in_summary) { session.leave() }}>
+        <button on.click={if is_meant(event, :in_summary) { leaving.leave() }}>
           "Choose a rival"
         </button>
         <button

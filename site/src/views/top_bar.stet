@@ -1,8 +1,8 @@
 // The bar along the top of every screen.
 import icons { Icon }
+import ../leaving
 import ../saved_match
 import ../second_taps { is_meant }
-import ../session
 import ../sound
 import ./help
 
@@ -17,7 +17,7 @@ pub view TopBar() {
       <Tool label={if sound.is_muted { "Unmute" } else { "Mute" }} on.click={sound.toggle()}>
         <Icon name={if sound.is_muted { icons.volume_x } else { icons.volume_2 }}/>
       </Tool>
-      <Tool label="Leave" on.click={if is_meant(event, :leave) { session.leave() }}>
+      <Tool label="Leave" on.click={if is_meant(event, :leave) { leaving.leave() }}>
         <Icon name={icons.log_out}/>
       </Tool>
     }
