@@ -128,6 +128,29 @@ test "it doesn't wait after a move of the cards, in this tab or another" {
   expect prompt(tab)[0] == "Wager 1 of 4"
 }
 
+test "once a key has locked in, the main button waits half a second, and no longer for the deal" {
+  tab = open_at(hand_in(:showdown))
+  silence(tab)
+  open_tab("/").click("Deal hand 2")
+  tab.press("n")
+  wait(450ms)
+  if each(true, false) { tab.press("n") } else { tab.press_in("Check all", "enter") }
+  expect prompt(tab)[0] == "Wager 1 of 4"
+  wait(100ms)
+  tab.click("Check all")
+  expect prompt(tab)[0] != "Wager 1 of 4"
+}
+
+test "the summary's buttons wait after \"no look back\" closes, but not after a look back does" {
+  set_time_limit(120s)
+  (tab, hand) = (open_last_showdown(forgotten: 1), each(1, 2))
+  confirm(tab, "Finish the match")
+  click_and_wait(tab, "Look back at hand {hand}")
+  if each(true, false) { tab.click("Close") } else { tab.press("escape") }
+  if hand == 1 { expect_wait_of_a_second(tab, "Rematch") } else { tab.click("Rematch") }
+  expect is_splitting(tab)
+}
+
 test "the summary's buttons wait each time that it opens, but not for a key" {
   set_time_limit(120s)
   (tab, label) = (open_last_showdown(), each("Rematch", "Choose a rival"))
