@@ -26,7 +26,7 @@ view Page() {
     if saved_match.current is some(game) {
       <CardTable game={game}/>
       if summary.is_open { <Summary game={game}/> }
-      <LookBack game={game}/>
+      <LookBack rival={game.rival}/>
     } else {
       <Lobby/>
     }

@@ -7,38 +7,15 @@ import ./rival/characters { Rival }
 import ./rival_notice
 import ./rules/steps { Step }
 import ./saved_match
-import ./second_taps
 import ./sound
 import ./views/summary
-
-// This is the usual setting, for which a page can't ask.
-const double_click_time = 500ms
-
-// The cards that you're splitting, in whatever order.
-live dealt = if saved_match.phase == :arranging {
-  saved_match.current.map(game => Set.of(game.hand.sight(:you).own.cards()))
-} else {
-  none
-}
-
-// The deal may be another tab's.
-task watch_deals {
-  loop {
-    before = copy @dealt
-    await until @dealt != before
-    second_taps.note_shown(:lock_in)
-  }
-}
 
 pub fn start(rival: Rival) { _ = try_move(:start(rival), saved_match.current) }
 
 pub fn leave(take seen: Game?) { _ = try_move(:leave, seen) }
 
-// Confirms the draft. One button does so for every step, so the pause keeps a double click from
-// confirming the next step too, unseen.
-pub action advance() {
-  skip if running
-
+// Confirms the draft, or after a showdown goes on to the next hand or the summary.
+pub fn advance() {
   now = saved_match.phase else return
   if drafting.draft.step(now) is some(step) {
     _ = take_step(step)
@@ -46,10 +23,7 @@ pub action advance() {
     _ = try_move(:deal_next, saved_match.current)
   } else {
     summary.open()
-    second_taps.note_shown(:in_summary)
   }
-
-  await sleep(double_click_time)
 }
 
 // Tries a move within a hand, and then gives its sound and any notice. Returns false if it's

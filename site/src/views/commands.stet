@@ -1,8 +1,9 @@
-// The keyboard's shortcuts.
+// The keyboard's shortcuts, and what they share with the bar's buttons.
 import widgets/shortcuts { Command }
 import ../drafting
 import ../rules/layout { Row }
 import ../saved_match
+import ../second_taps
 import ../session
 import ./carrying
 import ./help
@@ -24,6 +25,13 @@ pub live all: List<Command<Shortcut>> = [
 
 var listener = shortcuts.Listener()
 
+// The main button, or with no click its shortcut.
+pub fn advance(click: PointerEvent?) {
+  if saved_match.current is none or not second_taps.is_meant(click, :main) { return }
+  session.advance()
+  second_taps.note(:main_pressed)
+}
+
 // Undo also lets go of a card that's being dragged.
 pub fn undo() {
   if not drafting.can_undo { return }
@@ -37,7 +45,7 @@ pub fn press(key: KeyEvent) {
   // A key that's held would otherwise play the rest of the match.
   if key.repeat { return }
   match shortcut {
-    :advance => session.advance()
+    :advance => advance(none)
     :cycle(row) => drafting.cycle_choice(row)
     :suggest => if saved_match.phase == :arranging { drafting.lay_out(:suggested) }
     :undo => undo()

@@ -4,21 +4,12 @@ import ../drafting
 import ../game { Game }
 import ../orders { Order }
 import ../rival_notice
-import ../saved_match
-import ../second_taps
-import ../session
 import ../wording { prompt_for }
 import ./commands
 import ./look_back
 
 pub view Dock(game: Game) {
   prompt = prompt_for(game, drafting.draft)
-
-  fn advance(press: PointerEvent) {
-    if saved_match.phase != :arranging or second_taps.is_meant(press, :lock_in) {
-      session.advance()
-    }
-  }
 
   <footer id="dock">
     <div class="words">
@@ -40,7 +31,9 @@ pub view Dock(game: Game) {
       } else if game.hand.phase == :showdown {
         <button on.click={look_back.open(game, game.hand_number())}>"Look back"</button>
       }
-      <button class="primary" id="advance" on.click={advance(event)}>{prompt.button}</button>
+      <button class="primary" id="advance" on.click={commands.advance(event)}>
+        {prompt.button}
+      </button>
     </div>
   </footer>
 }

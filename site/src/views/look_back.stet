@@ -6,12 +6,21 @@ import ../game { Game }
 import ../looking_back/scene { scenes_of }
 import ../rival/characters { Rival }
 import ../rules/history { History }
-import ../second_taps
+import ../saved_match
 import ./past_table { PastTable }
 
 data Finished { number: Int, history: History? }
 
 var chosen: Finished? = none
+
+live shown = if @chosen is some(hand) and saved_match.current is some(game) and hand.is_in(game) {
+  @chosen
+} else {
+  none
+}
+
+// Whether the dialog that's open says that a hand has no look back.
+pub live is_missing = @shown is some(hand) and hand.history is none
 
 pub fn open(game: Game, number: Int) {
   claim never uses Storage.set
@@ -20,12 +29,6 @@ pub fn open(game: Game, number: Int) {
 }
 
 fn close() { @chosen = none }
-
-// Unlike a look back's own Close, this one can lie over the summary's buttons.
-fn close_no_look_back() {
-  close()
-  second_taps.note_shown(:in_summary)
-}
 
 // Another tab may have left the match, or replaced it.
 fn Finished.is_in(self, game: Game) -> Bool {
@@ -40,18 +43,16 @@ pub live keys: List<Command<Shortcut>> = [
   Command { id: :close, label: "Return to where you were", keys: "escape" },
 ]
 
-pub view LookBack(game: Game) {
-  hand = @chosen else return
-
-  if not hand.is_in(game) { return }
+pub view LookBack(rival: Rival) {
+  hand = @shown else return
 
   if hand.history is some(history) {
-    <Moments number={hand.number} history={history} rival={game.rival}/>
+    <Moments number={hand.number} history={history} rival={rival}/>
   } else {
-    <dialog.Dialog class="no-look-back" aria-label="No look back" on.close={close_no_look_back()}>
+    <dialog.Dialog class="no-look-back" aria-label="No look back" on.close={close()}>
       <h2>"Hand {hand.number} has no look back"</h2>
       <p>"It was locked in before this page began to keep them."</p>
-      <button class="primary" on.click={close_no_look_back()}>"Close"</button>
+      <button class="primary" on.click={close()}>"Close"</button>
     </dialog.Dialog>
   }
 }

@@ -11,6 +11,5 @@ pub action explain(reason: Text) {
 }
 
 pub view Messages() {
-  // A toast's × can lie over Leave.
-  <toasts.ToastList class="[&_button:empty]:hidden" on.pointerup={second_taps.note_shown(:leave)}/>
+  <toasts.ToastList class="[&_button:empty]:hidden" on.pointerup={second_taps.note(:toast_tapped)}/>
 }
