@@ -1,5 +1,8 @@
 @import "stet/look";
+
+/* Tailwind comes with Stet. It gives shapes.css its variants, and messages.stet one class. */
 @import "tailwindcss/utilities" layer(utilities);
+@import "./shapes.css";
 @import "./felt.css";
 
 @palette { color: #e9b949; gray: neutral }
@@ -40,7 +43,7 @@ dialog {
 }
 
 /* A dialog's padding grows with the text, and would leave too little room for it. */
-@media (width < 20em) {
+@variant large-text {
   dialog { padding-inline: 10px }
 }
 

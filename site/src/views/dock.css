@@ -29,30 +29,35 @@ footer:has(.warnings) { position: sticky; bottom: 0; z-index: 5 }
 button { min-height: 46px; white-space: nowrap }
 .primary { min-width: min(2 * var(--card-width), 170px); font-size: 1rem }
 
-@media (width < 860px) or (height <= 500px) {
-  footer { flex-direction: column; align-items: stretch; padding: 8px 10px 10px }
-  h2 { font-size: 1.1rem }
-  p { min-height: 2.7em; font-size: 0.8rem }
+@variant compact {
+  p { font-size: 0.8rem }
   .buttons { flex-wrap: wrap; gap: 5px }
   button { min-height: 42px; padding-inline: 9px }
-  .primary { flex: auto; min-width: 0 }
+  .primary { flex: auto }
 }
 
-@media (width < 400px) {
+@variant upright {
+  footer { flex-direction: column; align-items: stretch; padding: 8px 10px 10px }
+  h2 { font-size: 1.1rem }
+  p { min-height: 2.7em }
+  .primary { min-width: 0 }
+}
+
+@variant small-phone {
   footer { padding-inline: 7px }
   .buttons { gap: 4px }
   button { padding-inline: 5px; font-size: 0.8rem }
   .primary { font-size: 0.9rem }
 }
 
-@media (width < 860px) and (height > 500px) {
+@variant narrow-and-tall {
   footer { position: sticky; bottom: 0; z-index: 5 }
 }
 
 /* On a phone on its side, the bar has the same height at every step, so nothing needs scrolling to. */
-@media (width >= 35em) and (height <= 500px) {
-  footer { flex-direction: row; align-items: center; gap: 10px; min-height: var(--bar-height); padding: 2px 10px }
+@variant sideways {
+  footer { gap: 10px; min-height: var(--bar-height); padding: 2px 10px }
   h2 { font-size: 1rem; line-height: 1.2 }
-  p { min-height: 0; line-height: 1.1 }
+  p { line-height: 1.1 }
   .primary { min-width: 6rem }
 }

@@ -56,7 +56,7 @@ article {
 article small { color: var(--gold) }
 article button { grid-column: 1 / -1; min-height: 44px; font-size: 1rem }
 
-@media (width < 860px) {
+@variant narrow {
   .hero, .steps, .offers { grid-template-columns: 1fr }
   .hero { justify-items: center; padding-top: 12px; text-align: center }
 }

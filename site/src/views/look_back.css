@@ -32,7 +32,7 @@ button { min-width: 44px; min-height: 42px }
 .no-look-back p { margin-block: 6px 14px }
 [aria-disabled="true"] { opacity: 0.45; cursor: default }
 
-@media (width < 620px) {
+@variant phone {
   .bar { gap: 4px; padding: 3px 6px 3px 10px }
   .bar h2 { font-size: 1.1rem; line-height: 1.1 }
   small { display: block; margin: 0; font-size: 0.8rem }

@@ -57,9 +57,11 @@ figure { margin: 0 }
 figcaption { width: 0; min-width: 100%; margin: 2px 0 0; color: var(--soft); font-size: 0.78rem; line-height: 1.15 }
 figcaption b { color: var(--cream) }
 
-@media (width < 860px) {
+/* This goes by the width alone. A look back scrolls, so a window that's wide but short has room for
+   the story below the lanes. */
+@variant narrow {
   .stacks { grid-template-columns: auto 1fr auto; font-size: 0.8rem }
-  .lane { grid-template-rows: 1fr 1fr }
+  @variant upright { .lane { grid-template-rows: 1fr 1fr } }
   .middle { padding-inline: 6px 0; font-size: 0.8rem }
 
   /* What happened goes first, where it needn't be scrolled to. */
@@ -77,7 +79,7 @@ figcaption b { color: var(--cream) }
   figcaption b { display: block }
 }
 
-@media (width >= 35em) and (height <= 500px) {
+@variant sideways {
   .lane { grid-template-rows: auto }
   .story { min-height: 84px }
 }

@@ -14,7 +14,7 @@ small { color: var(--soft); font-size: 0.68rem; letter-spacing: 0.09em; text-tra
   from { opacity: 0; transform: translateY(-16px) }
 }
 
-@media (width < 860px) or (height <= 500px) {
+@variant compact {
   .pot { flex-direction: column; gap: 3px; text-align: center }
   svg { height: 30px }
   .total { font-size: 1.5rem }

@@ -60,11 +60,14 @@ li button {
   from { opacity: 0; translate: -8px 0 }
 }
 
+/* The rival's remark shares a row's width with its portrait and its stack. */
 @media (width < 1000px) {
   q { font-size: 0.8rem }
 }
 
-@media (width < 860px) {
+/* This goes by the width alone. In a short window the seats are scrolled away, so if it's wide they
+   keep their size, and the rival's remark. */
+@variant narrow {
   .seats { --portrait-size: 34px; grid-template-columns: auto 1fr auto }
   .seat { gap: 7px; font-size: 0.8rem }
   .purse strong { font-size: 1.15rem }
@@ -73,12 +76,13 @@ li button {
   q { display: none }
 }
 
+/* Your chip is only an ornament, so it's the first thing to go, usually below 380px. */
 @media (width < 23.75em) {
   .your-chip { display: none }
 }
 
 /* With large text, the hand counter needs a line of its own. */
-@media (width < 20em) {
+@variant large-text {
   .seats { grid-template-columns: auto auto; justify-content: space-between }
   .progress { grid-area: 2 / 1 / auto / -1 }
 }

@@ -7,10 +7,10 @@ p { color: var(--soft); font-size: 1rem }
 .row-link { display: inline-flex; align-items: center; gap: 4px; color: var(--gold) }
 .row button { min-width: 130px; min-height: 44px }
 
-@media (width < 400px) {
+@variant small-phone {
   .ledger :global(:is(th, td)) { padding-inline: 4px }
 }
 
-@media (width < 20em) {
+@variant large-text {
   .ledger :global(th) { font-size: 0.7rem }
 }

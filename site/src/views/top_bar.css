@@ -4,7 +4,7 @@ em { color: var(--coral); font-weight: 400 }
 button { color: var(--soft) }
 button:hover { color: var(--cream); background: rgb(255 255 255 / 0.1) }
 
-@media (width < 620px) {
+@variant phone {
   header { height: 44px; padding: 0 4px 0 12px }
   h1 { font-size: 1.15rem }
   h1 ~ button { padding-inline: 10px }

@@ -17,7 +17,7 @@ button { flex: auto; min-width: 0; min-height: 36px; padding: 0 6px; font-weight
   from { opacity: 0; scale: 0.7 }
 }
 
-@media (width < 860px) or (height <= 500px) {
+@variant compact {
   .choices { gap: 3px }
   button { min-height: 42px; padding: 0 3px; font-size: 0.8rem }
   button:not(:first-child) { min-width: 29px }
