@@ -1,4 +1,4 @@
-/* The lanes, which the table and a look back both have.
+/* The measures of the felt, which the table and a look back both have.
    Everything is measured from the width of a card, which is as large as the window allows. */
 .felt {
   /* A row is as wide as this many cards: its five, and four gutters of 0.08. */
@@ -28,50 +28,20 @@
 
 .lanes { position: relative; display: grid; gap: var(--lane-gap); user-select: none }
 
-.lane {
-  display: grid;
-  grid-template: "yours middle rivals" 100% / var(--row-width) var(--middle-width) var(--row-width);
-  height: var(--lane-height);
-  padding: var(--inset) var(--inset) 0;
-  border-radius: 14px;
-  background: rgb(0 0 0 / 0.2);
-  box-shadow: inset 0 0 0 1px rgb(255 255 255 / 0.07);
-}
-
-.is-yours { background: rgb(134 232 183 / 0.1); box-shadow: inset 0 0 0 1px rgb(134 232 183 / 0.6) }
-.is-rivals { background: rgb(50 8 12 / 0.4); box-shadow: inset 0 0 0 1px rgb(255 148 120 / 0.45) }
-.showdown .is-yours .rivals .slots { filter: var(--beaten) }
-
-.lane .slots { display: flex; gap: var(--gutter) }
-
-.lane .holding {
-  font-family: var(--font-heading);
-  font-size: calc(var(--caption) * 0.3 + 8px);
-  line-height: var(--caption);
-  white-space: nowrap;
-}
-
-.middle {
-  grid-area: middle;
-  display: grid;
-  align-content: center;
-  gap: clamp(2px, var(--card-width) / 6 - 7px, 10px);
-  padding: 0 16px var(--inset);
-}
+/* A row that has lost. This isn't in lane.css, since on the table your cards lie above the lanes. */
+.beaten { filter: brightness(0.7) }
 
 /* A warning makes the bar taller, and keeps it over the table at any size. */
 .felt:has(.warnings) .lane button { scroll-margin-bottom: 14rem }
 
 @variant compact {
   .felt { --caption: 19px; gap: var(--lane-gap); margin-top: 0 }
-  .lane .holding { font-size: min(0.82rem, var(--card-width) * 0.28) }
-  .middle { gap: 6px }
 
   /* The bar can lie over the table, so a control that gets the focus is scrolled clear of it. */
   .lane button { scroll-margin-bottom: 11rem }
 }
 
-/* The rival's row goes above yours, each with its owner's name, and the pot beside them both. */
+/* A lane is two rows tall. */
 @variant upright {
   .felt {
     --least-middle: max(120px, 5.75rem);
@@ -83,25 +53,11 @@
     --lane-height: calc(var(--your-top) + var(--card-height) + var(--caption));
     --lane-gap: 6px;
   }
-
-  .lane {
-    grid-template: "rivals middle" 50% "yours middle" 50% / var(--row-width) clamp(var(--least-middle), 100vw - 400px, var(--middle-width));
-  }
-
-  .lane .holding::before {
-    content: attr(data-owner);
-    margin-right: 0.5em;
-    color: var(--gold);
-    font: 700 0.85em var(--font-sans);
-  }
-
-  .middle { padding-inline: 8px 0 }
 }
 
 /* With large text, a hand's name gets two lines, which also makes room for the pot and the wager. */
 @variant large-text {
   .felt { --caption: 1.7rem }
-  .lane .holding { padding-top: 2px; font-size: 0.66rem; line-height: 1.15; white-space: normal }
 }
 
 /* The three lanes and the bar share the window's height. */
@@ -121,5 +77,4 @@
   }
 
   .felt:has(.warnings) { --bar-height: 7rem }
-  .middle { padding-inline: 6px }
 }

@@ -19,9 +19,6 @@
   --coral: #ff9478;
   --mint: #86e8b7;
   --line: rgb(255 255 255 / 0.16);
-
-  /* Only a row that has lost is greyed. */
-  --beaten: brightness(0.7);
 }
 
 body {

@@ -1,9 +1,9 @@
 // The table has a lane for each row, with your cards, the pot and the rival's cards.
 import ../game { Game }
-import ../rules/layout { Row, row_names }
+import ../rules/layout { Row }
 import ../rules/sight { Sight }
 import ./dock { Dock }
-import ./pot { PotTotal }
+import ./lane { Lane, is_beaten }
 import ./rival_cards { RivalRow }
 import ./seats { Seats }
 import ./wager { Wager }
@@ -15,27 +15,23 @@ pub view CardTable(game: Game) {
   <main class="felt {game.hand.phase.name}">
     <Seats game={game}/>
     <div class="lanes">
-      for row in 0..3 { <Lane game={game} sight={@sight} row={row}/> }
+      for row in 0..3 { <TableLane game={game} sight={@sight} row={row}/> }
       <YourCards hand={game.hand}/>
     </div>
     <Dock game={game}/>
   </main>
 }
 
-view Lane(game: Game, sight: Sight, row: Row) {
-  taker = game.hand.taker(row)
-
-  <section
-    class="lane"
-    class.is-yours={taker == :you}
-    class.is-rivals={taker == :rival}
-    aria-label="{row_names[row]} row"
-  >
-    <YourRow layout={sight.own} row={row}/>
-    <div class="middle">
-      <PotTotal pot={sight.pots.rows[row]} row={row}/>
-      <Wager game={game} row={row}/>
-    </div>
-    <RivalRow owner={game.rival.title()} faces={sight.opposite_row(row)}/>
-  </section>
+view TableLane(game: Game, sight: Sight, row: Row) {
+  <Lane row={row} pot={sight.pots.rows[row]} taker={game.hand.taker(row)}>
+    view yours() { <YourRow layout={sight.own} row={row}/> }
+    view middle() { <Wager game={game} row={row}/> }
+    view rivals() {
+      <RivalRow
+        owner={game.rival.title()}
+        faces={sight.opposite_row(row)}
+        is_greyed={is_beaten(game.hand, :rival, row)}
+      />
+    }
+  </Lane>
 }

@@ -1,7 +1,4 @@
 .felt { margin: 0 auto; padding-block: 6px }
-.lane { height: auto; min-height: var(--lane-height) }
-.yours { grid-area: yours }
-.rivals { grid-area: rivals }
 
 .stacks {
   display: grid;
@@ -14,16 +11,14 @@
 
 .slot { position: relative; width: var(--card-width); border-radius: var(--card-radius) }
 .moved { box-shadow: 0 0 0 3px var(--gold) }
-.beaten { filter: var(--beaten) }
 
 /* A card that was hidden keeps the color of its back. */
 .was-hidden { --paper: #f9dce2 }
 .unseen { display: flex; padding: 0.15em; border-radius: 50%; color: var(--cream); background: #8c2b49 }
 .slot .unseen { position: absolute; right: 3%; bottom: 2%; font-size: max(10px, var(--card-width) * 0.17) }
 
-.middle { gap: 2px; padding-inline: 6px; font-size: 0.85rem; line-height: 1.2; text-align: center }
 .leader { font-weight: 700 }
-.middle > p { font-size: inherit }
+.leader, .deed { font-size: inherit }
 
 mark {
   display: inline-block;
@@ -61,8 +56,6 @@ figcaption b { color: var(--cream) }
    the story below the lanes. */
 @variant narrow {
   .stacks { grid-template-columns: auto 1fr auto; font-size: 0.8rem }
-  @variant upright { .lane { grid-template-rows: 1fr 1fr } }
-  .middle { padding-inline: 6px 0; font-size: 0.8rem }
 
   /* What happened goes first, where it needn't be scrolled to. */
   .remarks { display: contents }
@@ -80,6 +73,5 @@ figcaption b { color: var(--cream) }
 }
 
 @variant sideways {
-  .lane { grid-template-rows: auto }
   .story { min-height: 84px }
 }

@@ -12,8 +12,8 @@ import ../rules/cards { Card }
 import ../rules/layout { Layout, Row, row_names, slot_at }
 import ../rules/pots { Side }
 import ../wording { signed }
+import ./lane { CardRow, Lane, is_beaten }
 import ./playing_card { CardFace, GapMark }
-import ./pot { PotTotal }
 import ./seats { Stack }
 import ./wager { Verdict }
 
@@ -31,7 +31,7 @@ pub view PastTable(scene: Scene, rival: Rival) {
       <Stack name={rival.title()} chips={scene.stack(:rival)}/>
     </div>
     <div class="lanes">
-      for row in 0..3 { <Lane scene={scene} row={row} rival={rival}/> }
+      for row in 0..3 { <PastLane scene={scene} row={row} rival={rival}/> }
     </div>
     <div class="remarks">
       <div class="story" role="status">
@@ -87,33 +87,34 @@ view BestSplit(split: Layout, rivals: Layout) {
   </section>
 }
 
-view Lane(scene: Scene, row: Row, rival: Rival) {
-  (taker, leader) = (scene.taker(row), scene.leader(row))
+view PastLane(scene: Scene, row: Row, rival: Rival) {
+  <Lane row={row} pot={scene.after.pots.rows[row]} taker={scene.taker(row)} is_past>
+    view yours() {
+      <PastRow scene={scene} side={:you} row={row} rival={rival}/>
+    }
+    view middle() { <Standing scene={scene} row={row} rival={rival}/> }
+    view rivals() {
+      <PastRow scene={scene} side={:rival} row={row} rival={rival}/>
+    }
+  </Lane>
+}
 
-  <section
-    class="lane"
-    class.is-yours={taker == :you}
-    class.is-rivals={taker == :rival}
-    aria-label="{row_names[row]} row"
-  >
-    <Holding scene={scene} side={:you} row={row} rival={rival}/>
-    <div class="middle">
-      <PotTotal pot={scene.after.pots.rows[row]} row={row}/>
-      <p class="leader" class.gained={leader == :you} class.lost={leader == :rival}>
-        {describe_leader(scene, row, rival)}
-      </p>
-      if scene.event == :result and scene.after.outcomes() is some(outcomes) {
-        <Verdict outcome={outcomes[row]} rival={rival}/>
-      } else if scene.before.pots.rows[row].standing is :folded_by(side) {
-        <p class="deed">"{name_of(side, rival)} folded earlier"</p>
-      }
-      for side in Side.all {
-        play = play_in(scene, side, row) else continue
-        <Deed name={name_of(side, rival)} play={play}/>
-      }
-    </div>
-    <Holding scene={scene} side={:rival} row={row} rival={rival}/>
-  </section>
+// Who is ahead in a row, and what was done there.
+view Standing(scene: Scene, row: Row, rival: Rival) {
+  leader = scene.leader(row)
+
+  <p class="leader" class.gained={leader == :you} class.lost={leader == :rival}>
+    {describe_leader(scene, row, rival)}
+  </p>
+  if scene.event == :result and scene.after.outcomes() is some(outcomes) {
+    <Verdict outcome={outcomes[row]} rival={rival}/>
+  } else if scene.before.pots.rows[row].standing is :folded_by(side) {
+    <p class="deed">"{name_of(side, rival)} folded earlier"</p>
+  }
+  for side in Side.all {
+    play = play_in(scene, side, row) else continue
+    <Deed name={name_of(side, rival)} play={play}/>
+  }
 }
 
 view Deed(name: Str, play: Play) {
@@ -131,22 +132,24 @@ view Deed(name: Str, play: Play) {
   </p>
 }
 
-view Holding(scene: Scene, side: Side, row: Row, rival: Rival) {
+view PastRow(scene: Scene, side: Side, row: Row, rival: Rival) {
   (layout, slide) = (scene.layout(side), slide_in(scene, side))
 
-  <div class={if side == :you { "yours" } else { "rivals" }}>
-    <div class="slots" class.beaten={scene.event == :result and scene.taker(row) == side.other()}>
-      for column in 0..5 {
-        slot = slot_at(row, column)
-        <PastSlot
-          content={layout.slots[slot]}
-          is_hidden={not layout.is_exposed(slot)}
-          has_moved={slide?.from == slot or slide?.to == slot}
-        />
-      }
-    </div>
-    <p class="holding" data-owner={name_of(side, rival)}>{layout.strength(row).name()}</p>
-  </div>
+  <CardRow
+    side={side}
+    owner={name_of(side, rival)}
+    name={layout.strength(row).name()}
+    is_greyed={scene.event == :result and is_beaten(scene.after, side, row)}
+  >
+    for column in 0..5 {
+      slot = slot_at(row, column)
+      <PastSlot
+        content={layout.slots[slot]}
+        is_hidden={not layout.is_exposed(slot)}
+        has_moved={slide?.from == slot or slide?.to == slot}
+      />
+    }
+  </CardRow>
 }
 
 view PastSlot(content: Card?, is_hidden: Bool = false, has_moved: Bool = false) {

@@ -1,5 +1,3 @@
-.rivals { grid-area: rivals }
-
 .slot {
   width: var(--card-width);
   border-radius: var(--card-radius);

@@ -2,15 +2,19 @@
 // document.
 import ../rules/ranking { strength_of }
 import ../rules/sight { Face, cards_among }
+import ./lane { CardRow }
 import ./playing_card { CardBack, CardFace, GapMark }
 
-pub view RivalRow(owner: Str, faces: [Face]) {
-  <div class="rivals">
-    <div class="slots">
-      for column, face in faces key column { <RivalSlot face={face}/> }
-    </div>
-    <p class="holding" data-owner={owner} class.partial={faces.has(:hidden)}>{caption(faces)}</p>
-  </div>
+pub view RivalRow(owner: Str, faces: [Face], is_greyed: Bool) {
+  <CardRow
+    side={:rival}
+    owner={owner}
+    name={caption(faces)}
+    is_greyed={is_greyed}
+    class.partial={faces.has(:hidden)}
+  >
+    for column, face in faces key column { <RivalSlot face={face}/> }
+  </CardRow>
 }
 
 view RivalSlot(face: Face) {

@@ -1,5 +1,3 @@
-.yours { grid-area: yours }
-
 .slot {
   width: var(--card-width);
   height: var(--card-height);
@@ -31,7 +29,6 @@
 }
 
 .exposed { --paper: #bfe4ff; box-shadow: none }
-.beaten { filter: var(--beaten) }
 .inviting .piece:not(.is-card) { animation: invite 0.9s ease-in-out infinite alternate }
 .picked { z-index: 2; scale: 1.07; box-shadow: 0 0 0 3px var(--gold), 0 10px 22px rgb(0 0 0 / 0.55) }
 .carried { z-index: 6; scale: 1.1; box-shadow: 0 16px 28px rgb(0 0 0 / 0.55); transition: scale 0.15s }

@@ -7,21 +7,23 @@ import ../rules/hand { Hand }
 import ../rules/layout { Layout, Row, Slot, column_of, row_of, slot_at }
 import ../saved_match
 import ./carrying
+import ./lane { CardRow, is_beaten }
 import ./playing_card { CardFace, GapMark }
 
 pub view YourRow(layout: Layout, row: Row) {
   shown = drafting.draft.preview(layout)
   change = shown.strength(row).score() - layout.strength(row).score()
+  arrow = if change > 0 { " ▲" } else if change < 0 { " ▼" } else { "" }
 
-  <div class="yours">
-    <div class="slots">
-      for column in 0..5 { <YourSlot layout={shown} slot={slot_at(row, column)}/> }
-    </div>
-    <p class="holding" data-owner="You" class.gained={change > 0} class.lost={change < 0}>
-      {shown.strength(row).name()}
-      if change > 0 { " ▲" } else if change < 0 { " ▼" }
-    </p>
-  </div>
+  <CardRow
+    side={:you}
+    owner="You"
+    name="{shown.strength(row).name()}{arrow}"
+    class.gained={change > 0}
+    class.lost={change < 0}
+  >
+    for column in 0..5 { <YourSlot layout={shown} slot={slot_at(row, column)}/> }
+  </CardRow>
 }
 
 view YourSlot(layout: Layout, slot: Slot) {
@@ -59,20 +61,20 @@ pub view YourCards(hand: Hand) {
         content={content}
         slot={slot}
         is_exposed={layout.is_exposed(slot) and not is_over}
-        is_beaten={is_over and hand.taker(row_of(slot)) == :rival}
+        is_greyed={is_beaten(hand, :you, row_of(slot))}
       />
     }
   </div>
 }
 
-view Piece(content: Card?, slot: Slot, is_exposed: Bool, is_beaten: Bool) {
+view Piece(content: Card?, slot: Slot, is_exposed: Bool, is_greyed: Bool) {
   carried = if carrying.carried?.from == slot { carrying.carried } else { none }
 
   <div
     class="piece"
     class.is-card={content is not none}
     class.exposed={is_exposed}
-    class.beaten={is_beaten}
+    class.beaten={is_greyed}
     class.picked={drafting.lifted == slot}
     class.carried={carried is not none}
     style.--dx="{carried?.dx else 0.0}px"
