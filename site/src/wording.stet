@@ -89,8 +89,8 @@ fn describe_landing(layout: Layout) -> Text {
 
 fn describe_slide(layout: Layout, from: Slot) -> Text {
   card = layout.slots[from] else panic("the gap can't slide")
-  lender = row_names[row_of(from)].lower_ascii()
-  borrower = row_names[row_of(layout.gap)].lower_ascii()
+  lender = lower_row_name(row_of(from))
+  borrower = lower_row_name(row_of(layout.gap))
   if lender == borrower {
     return "The {card.name()} moves along the {lender} row, which stays short."
   }
@@ -124,7 +124,7 @@ pub fn showdown_title(hand: Hand) -> Text {
 
 // The row that lent the card is still a secret.
 pub fn describe_filled_gap(card: Card, row: Row, rival: Rival) -> Text {
-  "{rival.title()} slid the {card.name()} into the {row_names[row].lower_ascii()} row."
+  "{rival.title()} slid the {card.name()} into the {lower_row_name(row)} row."
 }
 
 // How the latest wager went on one row.
@@ -149,6 +149,9 @@ pub fn describe_outcome(outcome: Outcome, rival: Rival) -> Text {
     (none, _) => "Split pot"
   }
 }
+
+// A row's name, as it's written within a sentence.
+pub fn lower_row_name(row: Row) -> Text { row_names[row].lower_ascii() }
 
 pub fn signed(chips: Int) -> Text {
   if chips > 0 { "+{chips}" } else if chips < 0 { "−{chips.abs()}" } else { "±0" }

@@ -1,8 +1,8 @@
 // What a look back says about each scene.
 import ../rival/characters { Rival }
-import ../rules/layout { Layout, Row, Slot, column_of, row_names, row_of }
+import ../rules/layout { Layout, Row, Slot, column_of, row_of }
 import ../rules/pots { Side }
-import ../wording { showdown_title, signed }
+import ../wording { lower_row_name, showdown_title, signed }
 import ./scene { Scene }
 import ./slides { Slide, best_slide, slide_in }
 import ./splits { net_for_antes }
@@ -34,7 +34,7 @@ pub fn describe_slide(slide: Slide) -> Text {
 }
 
 fn place_of(slot: Slot) -> Text {
-  "{row_names[row_of(slot)].lower_ascii()} column {column_of(slot) + 1}"
+  "{lower_row_name(row_of(slot))} column {column_of(slot) + 1}"
 }
 
 pub fn describe_best_slide(scene: Scene) -> Text {

@@ -3,10 +3,10 @@ import ../draft { bet_choices }
 import ../drafting
 import ../game { Game }
 import ../rival/characters { Rival }
-import ../rules/layout { Row, row_names }
+import ../rules/layout { Row }
 import ../rules/pots { Chips }
 import ../rules/showdown { Outcome }
-import ../wording { describe_outcome, describe_wager, signed }
+import ../wording { describe_outcome, describe_wager, lower_row_name, signed }
 
 pub view Wager(game: Game, row: Row) {
   pot = game.hand.pots.rows[row]
@@ -56,7 +56,7 @@ view AnswerChoices(row: Row, price: Int) {
 
 view Choice(row: Row, label: Str, is_chosen: Bool, children: view(), on.choose) {
   <button
-    aria-label="{label} on the {row_names[row].lower_ascii()} row"
+    aria-label="{label} on the {lower_row_name(row)} row"
     aria-pressed={is_chosen}
     on.click={on.choose()}
   >
