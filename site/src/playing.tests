@@ -1,15 +1,29 @@
-import test_tabs { css, wait }
+import test_tabs { css, open_tab, wait }
 import ./looking_back/histories { checked_down, slide, wager }
 import ./rules/history { History }
 import ./rules/samples {
   checked_to, checked_to_slide, close_hand, hand_of, near_flush, slots_of, weak_rows,
 }
 import ./table_helpers {
-  confirm, drawn_rows, open_after, open_at, pot_totals, prompt, rival_holdings, sample_rows, stacks,
-  your_holdings,
+  advance, click_and_wait, confirm, drawn_rows, open_after, open_at, pot_totals, prompt,
+  rival_holdings, sample_rows, stacks, your_holdings,
 }
 
 with test_tabs
+
+test "a first hand goes as README.md says" {
+  set_time_limit(120s)
+  tab = open_tab("/")
+  for label in ["Play Dex", "Suggest", "Lock in"] { click_and_wait(tab, label) }
+  for next in ["expose column 2", "expose column 3", "expose column 4", "show down"] {
+    confirm(tab, "Check all")
+    if tab.has_text(css("#advance"), "Pay ") { advance(tab) }
+    confirm(tab, "Stay and {next}")
+  }
+
+  for label in ["Look back", "Close", "Deal hand 2"] { click_and_wait(tab, label) }
+  expect tab.is_visible("Hand 2 of 5")
+}
 
 test "the last wager, a slide and the showdown pay what they should" {
   tab = open_at(checked_to(4, hand_of(rivals: "2d 3d 4d 5d 6d  2s 3c 7h Js Qd  Qs Qc Qh 8c --")))
